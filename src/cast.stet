@@ -1,0 +1,39 @@
+// The faces that the writers share. Several faces may turn out to be one person.
+
+pub table Sex | parent: Str | child: Str | sibling: Str {
+  woman       | "mother"    | "daughter" | "sister"
+  man         | "father"    | "son"      | "brother"
+}
+
+// No two titles start with the same letter, so a player can type just the initial. `looks` is the
+// age that a family tree aims for, where the plot leaves it open.
+pub table Face | title: Str | sex: Sex | looks: Age {
+  blair        | "Blair"    | :woman   | 34
+  celeste      | "Celeste"  | :woman   | 27
+  delphine     | "Delphine" | :woman   | 52
+  rex          | "Rex"      | :man     | 23
+  thorne       | "Thorne"   | :man     | 38
+  victor       | "Victor"   | :man     | 61
+}
+
+pub const cast_size = 6
+pub const youngest = 18
+pub const oldest = 99
+
+// A parent is at least this many years older than their child.
+pub const generation = 18
+
+pub type Age = Int where youngest <= it <= oldest
+
+// Lists the titles as a sentence would: "Blair, Rex and Victor".
+pub fn list_titles(faces: [Face]) -> Text {
+  last = faces.last() else return ""
+  if faces.size == 1 { return last.title }
+  others = faces[..faces.size - 1].map(face => face.title).join(", ")
+  "{others} and {last.title}"
+}
+
+expect Face.all.size == cast_size
+expect Set.of(Face.all.map(face => face.title[0])).size == cast_size
+expect list_titles([:rex]) == "Rex"
+expect list_titles([:blair, :rex, :victor]) == "Blair, Rex and Victor"

@@ -1,0 +1,89 @@
+// What a writer can reveal, and how it's worded. tree.stet says what each revelation means.
+import ./cast { Age, Face, oldest, youngest }
+
+// What the first face is to the second. A mutual bond says the same with the faces swapped.
+pub table Bond  | is_mutual: Bool {
+  parent        | false
+  not_parent    | false
+  grandparent   | false
+  sibling       | true
+  twin          | true
+  unrelated     | true
+  married       | true
+  parent_in_law | false
+  step_parent   | false
+  older         | false
+  same          | true
+  seen_together | true
+}
+
+pub type Revelation =
+  | bond(Face, Bond, Face)
+  | aged(Face, Age)
+  | back_from_the_dead(Face)  // This face is one person with some other face.
+
+pub fn Revelation.sentence(self) -> Text {
+  match self {
+    :bond(a, bond, b) => bond_sentence(a, bond, b)
+    :aged(face, age) => "{face.title} is {age}"
+    :back_from_the_dead(face) => "{face.title} is back from the dead"
+  }
+}
+
+fn bond_sentence(first: Face, bond: Bond, second: Face) -> Text {
+  a = first.title
+  b = second.title
+  match bond {
+    :parent => "{a} is {b}'s {first.sex.parent}"
+    :not_parent => "{a} is not {b}'s {first.sex.parent}"
+    :grandparent => "{a} is {b}'s grand{first.sex.parent}"
+    :sibling => "{a} is {b}'s {first.sex.sibling}"
+    :twin => "{a} is {b}'s twin"
+    :unrelated => "{a} is not related to {b}"
+    :married => "{a} is married to {b}"
+    :parent_in_law => "{a} is {b}'s {first.sex.parent}-in-law"
+    :step_parent => "{a} is {b}'s step{first.sex.parent}"
+    :older => "{a} is older than {b}"
+    :same => "{a} is really {b}"
+    :seen_together => "{a} was seen with {b}"
+  }
+}
+
+// Returns the position of the line that already says this, either way round.
+pub fn Revelation.find_in(self, plot: [Revelation]) -> Size? {
+  plot.find_where(line => line == self or line == @turned_round())
+}
+
+fn Revelation.turned_round(self) -> Revelation {
+  if self is :bond(a, bond, b) and bond.is_mutual { :bond(b, bond, a) } else { self }
+}
+
+// Returns every revelation that a writer may make. None of them names a face twice.
+pub fn all() -> List<Revelation> {
+  var lines = List<Revelation>()
+  for a in Face.all {
+    lines.push(:back_from_the_dead(a))
+    for age in youngest..=oldest { lines.push(:aged(a, age)) }
+    for b in Face.all.filter(b => b != a) {
+      for bond in Bond.all { lines.push(:bond(a, bond, b)) }
+    }
+  }
+
+  lines
+}
+
+test "a sentence fits the sex of its subject" {
+  expect Revelation.bond(:blair, :step_parent, :rex).sentence() == "Blair is Rex's stepmother"
+  expect Revelation.bond(:rex, :sibling, :blair).sentence() == "Rex is Blair's brother"
+}
+
+test "no two revelations are worded alike" {
+  expect Set.of(all().map(line => line.sentence())).size == all().size
+}
+
+test "only a mutual bond is repeated by turning it round" {
+  plot: List<Revelation> = [:bond(:rex, :older, :blair), :bond(:rex, :married, :blair)]
+  expect Revelation.bond(:rex, :older, :blair).find_in(plot) == 0
+  expect Revelation.bond(:blair, :older, :rex).find_in(plot) is none
+  expect Revelation.bond(:blair, :married, :rex).find_in(plot) == 1
+}
