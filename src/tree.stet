@@ -1,0 +1,144 @@
+// Family trees, the laws that they obey, and what it takes for one to satisfy a revelation.
+// This module defines what "possible" means. Every verdict is checked against it.
+import arrays
+import ./cast { Age, Face, cast_size, generation, oldest }
+import ./revelation { Bond, Revelation }
+
+// A relative is named by any one of their faces, or is none if the tree doesn't show one.
+pub data Person { age: Age, mother: Face? = none, father: Face? = none, spouse: Face? = none }
+
+// Faces that have the same lead are one person, who is stored at the lead's position in `people`.
+pub data Tree { leads: [Face; cast_size], people: [Person; cast_size] }
+
+// Returns the tree in which every face is a stranger to every other.
+pub fn Tree.of_strangers() -> Tree {
+  Tree { leads: Face.all, people: arrays.map(Face.all, face => Person { age: face.looks }) }
+}
+
+pub fn Tree.person(self, face: Face) -> Person { @people[Int(@leads[Int(face)])] }
+pub fn Tree.age(self, face: Face) -> Age { @person(face).age }
+pub fn Tree.is_same(self, a: Face, b: Face) -> Bool { @leads[Int(a)] == @leads[Int(b)] }
+
+fn Tree.names(self, relative: Face?, face: Face) -> Bool {
+  relative is some(named) and @is_same(named, face)
+}
+
+pub fn Tree.is_parent(self, parent: Face, child: Face) -> Bool {
+  @names(@person(child).mother, parent) or @names(@person(child).father, parent)
+}
+
+pub fn Tree.is_married(self, a: Face, b: Face) -> Bool { @names(@person(a).spouse, b) }
+
+pub fn Tree.is_sibling(self, a: Face, b: Face) -> Bool {
+  not @is_same(a, b) and Face.all.any(parent => @is_parent(parent, a) and @is_parent(parent, b))
+}
+
+pub fn Tree.is_twin(self, a: Face, b: Face) -> Bool {
+  @is_sibling(a, b)
+    and @age(a) == @age(b)
+    and Face.all.all(parent => @is_parent(parent, a) == @is_parent(parent, b))
+}
+
+// Whether `face` is `elder` or one of their descendants. Parents are always older in a lawful tree,
+// so the test of ages only serves to end the recursion in an unlawful one.
+pub spec fn descends(tree: Tree, face: Face, elder: Face) -> Bool {
+  decreases oldest - tree.age(face)
+
+  tree.is_same(face, elder) or any parent: Face {
+    tree.is_parent(parent, face)
+      and tree.age(parent) > tree.age(face)
+      and descends(tree, parent, elder)
+  }
+}
+
+pub fn Tree.descends_from(self, face: Face, elder: Face) -> Bool {
+  claim result == descends(self, face, elder)
+  decreases oldest - @age(face)
+
+  if @is_same(face, elder) { return true }
+  for parent in Face.all {
+    if @is_parent(parent, face) and @age(parent) > @age(face) and @descends_from(parent, elder) {
+      return true
+    }
+  }
+
+  false
+}
+
+// Whether they're one person, or one descends from the other, or both from a third.
+pub fn Tree.is_related(self, a: Face, b: Face) -> Bool {
+  Face.all.any(elder => @descends_from(a, elder) and @descends_from(b, elder))
+}
+
+pub fn Tree.is_lawful(self) -> Bool {
+  Face.all.all(a => @has_lawful_parents(a) and Face.all.all(b => @is_lawful_pair(a, b)))
+}
+
+fn Tree.has_lawful_parents(self, child: Face) -> Bool {
+  person = @person(child)
+  if person.mother is some(mother) and mother.sex != :woman { return false }
+  if person.father is some(father) and father.sex != :man { return false }
+  not (person.mother is some(mother)
+    and person.father is some(father)
+    and @is_related(mother, father))
+}
+
+fn Tree.is_lawful_pair(self, a: Face, b: Face) -> Bool {
+  if @is_same(a, b) and a.sex != b.sex { return false }
+  if @is_parent(a, b) and @age(a) < @age(b) + generation { return false }
+  not @is_married(a, b) or (@is_married(b, a) and not @is_related(a, b))
+}
+
+fn Tree.has_bond(self, a: Face, bond: Bond, b: Face) -> Bool {
+  match bond {
+    :parent => @is_parent(a, b)
+    :not_parent => not @is_parent(a, b)
+    :grandparent => Face.all.any(link => @is_parent(a, link) and @is_parent(link, b))
+    :sibling => @is_sibling(a, b)
+    :twin => @is_twin(a, b)
+    :unrelated => not @is_related(a, b)
+    :married => @is_married(a, b)
+    :parent_in_law => Face.all.any(link => @is_parent(a, link) and @is_married(link, b))
+    :step_parent =>
+      not @is_parent(a, b) and Face.all.any(link => @is_married(a, link) and @is_parent(link, b))
+    :older => @age(a) > @age(b)
+    :same => @is_same(a, b)
+    :seen_together => not @is_same(a, b)
+  }
+}
+
+pub fn Tree.satisfies(self, line: Revelation) -> Bool {
+  match line {
+    :bond(a, bond, b) => @has_bond(a, bond, b)
+    :aged(face, age) => @age(face) == age
+    :back_from_the_dead(face) => Face.all.any(other => other != face and @is_same(face, other))
+  }
+}
+
+// Whether this tree shows that the plot makes sense.
+pub fn Tree.fits(self, plot: [Revelation]) -> Bool {
+  @is_lawful() and plot.all(line => @satisfies(line))
+}
+
+// Nobody is their own ancestor: no chain of parents and children comes back to the same person.
+pub proof fn nobody_is_their_own_ancestor(tree: Tree, plot: [Revelation], chain: [Face]) {
+  require tree.fits(plot), chain.size >= 2
+  require every i in 1..chain.size { tree.is_parent(chain[i - 1], chain[i]) }
+  claim not tree.is_same(chain[0], chain[chain.size - 1])
+
+  ages_fall_along(tree, chain)
+}
+
+proof fn ages_fall_along(tree: Tree, chain: [Face]) {
+  require tree.is_lawful(), chain.size >= 2
+  require every i in 1..chain.size { tree.is_parent(chain[i - 1], chain[i]) }
+  claim tree.age(chain[0]) > tree.age(chain[chain.size - 1])
+
+  if chain.size > 2 { ages_fall_along(tree, chain[..chain.size - 1]) }
+}
+
+// Two faces seen together are never one person.
+pub proof fn seen_together_are_two_people(tree: Tree, plot: [Revelation], a: Face, b: Face) {
+  require tree.fits(plot), plot.has(:bond(a, :seen_together, b))
+  claim tree.leads[Int(a)] != tree.leads[Int(b)]
+}
