@@ -75,18 +75,20 @@ pub fn Tree.is_lawful(self) -> Bool {
 }
 
 fn Tree.has_lawful_parents(self, child: Face) -> Bool {
-  person = @person(child)
-  if person.mother is some(mother) and mother.sex != :woman { return false }
-  if person.father is some(father) and father.sex != :man { return false }
-  not (person.mother is some(mother)
-    and person.father is some(father)
-    and @is_related(mother, father))
+  if @person(child).mother is some(mother) and mother.sex != :woman { return false }
+  if @person(child).father is some(father) and father.sex != :man { return false }
+  true
 }
 
 fn Tree.is_lawful_pair(self, a: Face, b: Face) -> Bool {
   if @is_same(a, b) and a.sex != b.sex { return false }
   if @is_parent(a, b) and @age(a) < @age(b) + generation { return false }
-  not @is_married(a, b) or (@is_married(b, a) and not @is_related(a, b))
+  if @is_married(a, b) and not @is_married(b, a) { return false }
+  not ((@is_married(a, b) or @have_child(a, b)) and @is_related(a, b))
+}
+
+fn Tree.have_child(self, a: Face, b: Face) -> Bool {
+  a.sex != b.sex and Face.all.any(child => @is_parent(a, child) and @is_parent(b, child))
 }
 
 fn Tree.has_bond(self, a: Face, bond: Bond, b: Face) -> Bool {
@@ -118,6 +120,31 @@ pub fn Tree.satisfies(self, line: Revelation) -> Bool {
 // Whether this tree shows that the plot makes sense.
 pub fn Tree.fits(self, plot: [Revelation]) -> Bool {
   @is_lawful() and plot.all(line => @satisfies(line))
+}
+
+// An ancestor's ancestor is an ancestor.
+pub proof fn descent_is_transitive(tree: Tree, face: Face, middle: Face, elder: Face) {
+  require descends(tree, face, middle), descends(tree, middle, elder)
+  claim descends(tree, face, elder)
+  decreases oldest - tree.age(face)
+
+  prove every parent: Face {
+    if tree.is_parent(parent, face)
+        and tree.age(parent) > tree.age(face)
+        and descends(tree, parent, middle) {
+      descends(tree, parent, elder)
+    }
+  } by {
+    descent_is_transitive(tree, parent, middle, elder)
+  }
+}
+
+// A mother and a father are never blood relatives.
+pub proof fn parents_are_unrelated(tree: Tree, a: Face, b: Face, child: Face) {
+  require tree.is_lawful(), a.sex != b.sex, tree.is_parent(a, child), tree.is_parent(b, child)
+  claim not tree.is_related(a, b)
+
+  prove tree.is_lawful_pair(a, b) and tree.have_child(a, b)
 }
 
 // Nobody is their own ancestor: no chain of parents and children comes back to the same person.

@@ -1,0 +1,158 @@
+// The simple facts that revelations break down into, and the rules that lead from facts to more.
+// Each rule is proved to hold in every lawful tree, so no chain of them can reach a false verdict.
+import ./cast { Face, generation, oldest, youngest }
+import ./tree { Tree, descends, descent_is_transitive, parents_are_unrelated }
+
+pub table Tie | is_mutual: Bool {
+  same        | true
+  apart       | true
+  parent      | false
+  not_parent  | false
+  ancestor    | false
+  related     | true
+  unrelated   | true
+  married     | true
+  twin        | true
+}
+
+pub type Fact =
+  | tie(Face, Tie, Face)
+  | gap(Face, Face, Int)  // The first face is at least this many years older than the second.
+  | at_least(Face, Int)
+  | at_most(Face, Int)
+  | absurd
+
+pub spec fn holds(tree: Tree, fact: Fact) -> Bool {
+  match fact {
+    :tie(a, :same, b) => tree.is_same(a, b)
+    :tie(a, :apart, b) => not tree.is_same(a, b)
+    :tie(a, :parent, b) => tree.is_parent(a, b)
+    :tie(a, :not_parent, b) => not tree.is_parent(a, b)
+    :tie(a, :ancestor, b) => descends(tree, b, a) and tree.age(a) >= tree.age(b) + generation
+    :tie(a, :related, b) => tree.is_related(a, b)
+    :tie(a, :unrelated, b) => not tree.is_related(a, b)
+    :tie(a, :married, b) => tree.is_married(a, b)
+    :tie(a, :twin, b) => tree.is_twin(a, b)
+    :gap(a, b, years) => tree.age(a) >= tree.age(b) + years
+    :at_least(face, age) => tree.age(face) >= age
+    :at_most(face, age) => tree.age(face) <= age
+    :absurd => false
+  }
+}
+
+pub spec fn all_hold(tree: Tree, facts: [Fact]) -> Bool {
+  every fact in facts { holds(tree, fact) }
+}
+
+// Returns what follows from one fact alone.
+pub fn implied_by(fact: Fact) -> List<Fact> {
+  claim every tree: Tree {
+    if tree.is_lawful() and holds(tree, fact) { all_hold(tree, result) }
+  }
+
+  match fact {
+    :tie(a, :same, b) if a.sex != b.sex => [:absurd]
+    :tie(a, :apart | :ancestor | :unrelated, b) if a == b => [:absurd]
+    :tie(a, :same, b) => [:tie(b, :same, a), :gap(a, b, 0)]
+    :tie(a, :parent, b) => [:tie(a, :ancestor, b)]
+    :tie(a, :ancestor, b) => [:gap(a, b, generation), :tie(a, :related, b)]
+    :tie(a, :married, b) => [:tie(b, :married, a), :tie(a, :unrelated, b)]
+    :tie(a, :twin, b) => [:tie(b, :twin, a), :gap(a, b, 0)]
+    :tie(a, tie, b) => if tie.is_mutual { [:tie(b, tie, a)] } else { [] }
+    :gap(a, _, years) => [:at_least(a, youngest + years)]
+    :at_least(_, age) if age > oldest => [:absurd]
+    :at_least(_, _) | :at_most(_, _) | :absurd => []
+  }
+}
+
+// Returns what follows from two facts together. The order matters, so callers try both.
+pub fn combine(first: Fact, second: Fact) -> Fact? {
+  claim every tree: Tree {
+    if tree.is_lawful() and holds(tree, first) and holds(tree, second) and result is some(fact) {
+      holds(tree, fact)
+    }
+  }
+
+  match (first, second) {
+    (:tie(a, one, b), :tie(c, other, d)) => combine_ties(a, one, b, c, other, d)
+    (:gap(a, b, m), :gap(c, d, n)) if b == c and a != d => :gap(a, d, m + n)
+    (:gap(_, b, m), :gap(c, _, n)) if b == c and m + n > 0 => :absurd
+    (:gap(a, b, years), :at_least(c, age)) if b == c => :at_least(a, age + years)
+    (:at_least(a, low), :at_most(b, high)) if a == b and low > high => :absurd
+    else => none
+  }
+}
+
+fn combine_ties(a: Face, one: Tie, b: Face, c: Face, other: Tie, d: Face) -> Fact? {
+  claim every tree: Tree {
+    if tree.is_lawful()
+        and holds(tree, :tie(a, one, b))
+        and holds(tree, :tie(c, other, d))
+        and result is some(fact) {
+      holds(tree, fact)
+    }
+  }
+
+  prove every tree: Tree, x: Face, y: Face, z: Face {
+    if descends(tree, x, y) and descends(tree, y, z) { descends(tree, x, z) }
+  } by {
+    descent_is_transitive(tree, x, y, z)
+  }
+
+  prove every tree: Tree {
+    if tree.is_lawful() and a.sex != c.sex and tree.is_parent(a, b) and tree.is_parent(c, b) {
+      not tree.is_related(a, c)
+    }
+  } by {
+    parents_are_unrelated(tree, a, c, b)
+  }
+
+  match (one, other) {
+    (:same, :apart) | (:parent, :not_parent) | (:related, :unrelated) if a == c and b == d =>
+      :absurd
+    (:same, _) if a == c => :tie(b, other, d)
+    (:same, _) if a == d => :tie(c, other, b)
+    // A child has one mother and one father, who aren't blood relatives.
+    (:parent, :parent) if b == d => :tie(a, if a.sex == c.sex { :same } else { :unrelated }, c)
+    (:married, :married) if a == c => :tie(b, :same, d)
+    (:parent, :twin) if b == c => :tie(a, :parent, d)
+    (:ancestor, :ancestor) if b == c => :tie(a, :ancestor, d)
+    (:ancestor, :ancestor) if a == c => :tie(b, :related, d)
+    else => none
+  }
+}
+
+// Whether the other fact adds nothing to this one.
+pub fn Fact.covers(self, other: Fact) -> Bool {
+  match (self, other) {
+    (:gap(a, b, m), :gap(c, d, n)) => a == c and b == d and m >= n
+    (:at_least(a, m), :at_least(b, n)) => a == b and m >= n
+    else => self == other
+  }
+}
+
+// Whether the fact is one that holds in every tree, and leads nowhere.
+pub fn Fact.is_trivial(self) -> Bool {
+  match self {
+    :tie(a, :same | :related | :not_parent, b) => a == b
+    :gap(a, b, years) => a == b and years <= 0
+    :at_least(_, age) => age <= youngest
+    else => false
+  }
+}
+
+test "two mothers of one child are one woman" {
+  expect combine(:tie(:blair, :parent, :rex), :tie(:celeste, :parent, :rex))
+    == :tie(:blair, :same, :celeste)
+}
+
+test "gaps in age add up, and can't go round in a circle" {
+  expect combine(:gap(:rex, :blair, 18), :gap(:blair, :victor, 1)) == :gap(:rex, :victor, 19)
+  expect combine(:gap(:rex, :blair, 1), :gap(:blair, :rex, 0)) == :absurd
+  expect combine(:gap(:rex, :blair, 0), :gap(:blair, :rex, 0)) is none
+}
+
+test "the oldest age is possible, and the next is not" {
+  expect implied_by(:at_least(:rex, 99)).is_empty()
+  expect implied_by(:at_least(:rex, 100)).has(:absurd)
+}
