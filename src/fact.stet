@@ -1,7 +1,7 @@
 // The simple facts that revelations break down into, and the rules that lead from facts to more.
 // Each rule is proved to hold in every lawful tree, so no chain of them can reach a false verdict.
 import ./cast { Face, generation, oldest, youngest }
-import ./tree { Tree, descends, descent_is_transitive, parents_are_unrelated }
+import ./tree { Tree, descends, descent_is_transitive, lawful, related }
 
 pub table Tie | is_mutual: Bool {
   same        | true
@@ -29,8 +29,8 @@ pub spec fn holds(tree: Tree, fact: Fact) -> Bool {
     :tie(a, :parent, b) => tree.is_parent(a, b)
     :tie(a, :not_parent, b) => not tree.is_parent(a, b)
     :tie(a, :ancestor, b) => descends(tree, b, a) and tree.age(a) >= tree.age(b) + generation
-    :tie(a, :related, b) => tree.is_related(a, b)
-    :tie(a, :unrelated, b) => not tree.is_related(a, b)
+    :tie(a, :related, b) => related(tree, a, b)
+    :tie(a, :unrelated, b) => not related(tree, a, b)
     :tie(a, :married, b) => tree.is_married(a, b)
     :tie(a, :twin, b) => tree.is_twin(a, b)
     :gap(a, b, years) => tree.age(a) >= tree.age(b) + years
@@ -47,7 +47,7 @@ pub spec fn all_hold(tree: Tree, facts: [Fact]) -> Bool {
 // Returns what follows from one fact alone.
 pub fn implied_by(fact: Fact) -> List<Fact> {
   claim every tree: Tree {
-    if tree.is_lawful() and holds(tree, fact) { all_hold(tree, result) }
+    if lawful(tree) and holds(tree, fact) { all_hold(tree, result) }
   }
 
   match fact {
@@ -68,7 +68,7 @@ pub fn implied_by(fact: Fact) -> List<Fact> {
 // Returns what follows from two facts together. The order matters, so callers try both.
 pub fn combine(first: Fact, second: Fact) -> Fact? {
   claim every tree: Tree {
-    if tree.is_lawful() and holds(tree, first) and holds(tree, second) and result is some(fact) {
+    if lawful(tree) and holds(tree, first) and holds(tree, second) and result is some(fact) {
       holds(tree, fact)
     }
   }
@@ -85,7 +85,7 @@ pub fn combine(first: Fact, second: Fact) -> Fact? {
 
 fn combine_ties(a: Face, one: Tie, b: Face, c: Face, other: Tie, d: Face) -> Fact? {
   claim every tree: Tree {
-    if tree.is_lawful()
+    if lawful(tree)
         and holds(tree, :tie(a, one, b))
         and holds(tree, :tie(c, other, d))
         and result is some(fact) {
@@ -97,14 +97,6 @@ fn combine_ties(a: Face, one: Tie, b: Face, c: Face, other: Tie, d: Face) -> Fac
     if descends(tree, x, y) and descends(tree, y, z) { descends(tree, x, z) }
   } by {
     descent_is_transitive(tree, x, y, z)
-  }
-
-  prove every tree: Tree {
-    if tree.is_lawful() and a.sex != c.sex and tree.is_parent(a, b) and tree.is_parent(c, b) {
-      not tree.is_related(a, c)
-    }
-  } by {
-    parents_are_unrelated(tree, a, c, b)
   }
 
   match (one, other) {

@@ -66,12 +66,53 @@ pub fn Tree.descends_from(self, face: Face, elder: Face) -> Bool {
 }
 
 // Whether they're one person, or one descends from the other, or both from a third.
-pub fn Tree.is_related(self, a: Face, b: Face) -> Bool {
+pub spec fn related(tree: Tree, a: Face, b: Face) -> Bool {
+  opaque
+
+  any elder: Face { descends(tree, a, elder) and descends(tree, b, elder) }
+}
+
+fn Tree.is_related(self, a: Face, b: Face) -> Bool {
+  claim result == related(self, a, b)
+
   Face.all.any(elder => @descends_from(a, elder) and @descends_from(b, elder))
 }
 
-pub fn Tree.is_lawful(self) -> Bool {
-  Face.all.all(a => @has_lawful_parents(a) and Face.all.all(b => @is_lawful_pair(a, b)))
+// The laws of the show.
+pub spec fn lawful(tree: Tree) -> Bool {
+  every a: Face, b: Face { tree.has_lawful_parents(a) and lawful_pair(tree, a, b) }
+}
+
+pub spec fn lawful_pair(tree: Tree, a: Face, b: Face) -> Bool {
+  (if tree.is_same(a, b) { a.sex == b.sex })
+    and (if tree.is_parent(a, b) { tree.age(a) >= tree.age(b) + generation })
+    and (if tree.is_married(a, b) { tree.is_married(b, a) and not related(tree, a, b) })
+    and every child: Face {
+      if tree.is_parent(a, child) and tree.is_parent(b, child) and a.sex != b.sex {
+        not related(tree, a, b)
+      }
+    }
+}
+
+fn Tree.is_lawful(self) -> Bool {
+  claim result == lawful(self)
+
+  for index, a in Face.all {
+    invariant every done: Face, b: Face {
+      if Int(done) < index { @has_lawful_parents(done) and lawful_pair(self, done, b) }
+    }
+
+    if not @has_lawful_parents(a) { return false }
+    for position, b in Face.all {
+      invariant every done: Face {
+        if Int(done) < position { lawful_pair(self, a, done) }
+      }
+
+      if not @is_lawful_pair(a, b) { return false }
+    }
+  }
+
+  true
 }
 
 fn Tree.has_lawful_parents(self, child: Face) -> Bool {
@@ -81,6 +122,8 @@ fn Tree.has_lawful_parents(self, child: Face) -> Bool {
 }
 
 fn Tree.is_lawful_pair(self, a: Face, b: Face) -> Bool {
+  claim result == lawful_pair(self, a, b)
+
   if @is_same(a, b) and a.sex != b.sex { return false }
   if @is_parent(a, b) and @age(a) < @age(b) + generation { return false }
   if @is_married(a, b) and not @is_married(b, a) { return false }
@@ -139,12 +182,15 @@ pub proof fn descent_is_transitive(tree: Tree, face: Face, middle: Face, elder: 
   }
 }
 
-// A mother and a father are never blood relatives.
-pub proof fn parents_are_unrelated(tree: Tree, a: Face, b: Face, child: Face) {
-  require tree.is_lawful(), a.sex != b.sex, tree.is_parent(a, child), tree.is_parent(b, child)
-  claim not tree.is_related(a, b)
+// Nobody is a blood relative of their child's spouse.
+pub proof fn in_laws_are_unrelated(tree: Tree, parent: Face, child: Face, spouse: Face) {
+  require lawful(tree), tree.is_parent(parent, child), tree.is_married(child, spouse)
+  claim not related(tree, parent, spouse)
 
-  prove tree.is_lawful_pair(a, b) and tree.have_child(a, b)
+  prove lawful_pair(tree, child, spouse) and lawful_pair(tree, parent, child)
+  prove every elder: Face {
+    if descends(tree, parent, elder) { descends(tree, child, elder) }
+  }
 }
 
 // Nobody is their own ancestor: no chain of parents and children comes back to the same person.
@@ -157,7 +203,7 @@ pub proof fn nobody_is_their_own_ancestor(tree: Tree, plot: [Revelation], chain:
 }
 
 proof fn ages_fall_along(tree: Tree, chain: [Face]) {
-  require tree.is_lawful(), chain.size >= 2
+  require lawful(tree), chain.size >= 2
   require every i in 1..chain.size { tree.is_parent(chain[i - 1], chain[i]) }
   claim tree.age(chain[0]) > tree.age(chain[chain.size - 1])
 
