@@ -67,3 +67,20 @@ pub fn Refutation.refutes(self, plot: [Revelation]) -> Bool {
 
   @rules_out(plot, [])
 }
+
+// Whether the argument rests on any of these facts being supposed.
+pub fn Refutation.supposes_any(self, facts: [Fact]) -> Bool {
+  match self {
+    :absurd(deduction) => deduction.supposes_any(facts)
+    :whoever_links(_, cases) => cases.any(case => case.supposes_any(facts))
+  }
+}
+
+fn Deduction.supposes_any(self, facts: [Fact]) -> Bool {
+  match @ground {
+    :stated(_) => false
+    :supposed => facts.has(@fact)
+    :implied(from) => from.supposes_any(facts)
+    :combined(first, second) => first.supposes_any(facts) or second.supposes_any(facts)
+  }
+}
