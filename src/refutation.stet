@@ -68,19 +68,29 @@ pub fn Refutation.refutes(self, plot: [Revelation]) -> Bool {
   @rules_out(plot, [])
 }
 
+// Whether the argument uses this line.
+pub fn Refutation.cites(self, line: Revelation) -> Bool {
+  match self {
+    :absurd(deduction) =>
+      deduction.rests_on(leaf => leaf.ground is :stated(cited) and cited == line)
+    :whoever_links(split, cases) => split == line or cases.any(case => case.cites(line))
+  }
+}
+
 // Whether the argument rests on any of these facts being supposed.
 pub fn Refutation.supposes_any(self, facts: [Fact]) -> Bool {
   match self {
-    :absurd(deduction) => deduction.supposes_any(facts)
+    :absurd(deduction) =>
+      deduction.rests_on(leaf => leaf.ground is :supposed and facts.has(leaf.fact))
     :whoever_links(_, cases) => cases.any(case => case.supposes_any(facts))
   }
 }
 
-fn Deduction.supposes_any(self, facts: [Fact]) -> Bool {
+// Whether any stated or supposed fact behind this one passes the test.
+fn Deduction.rests_on(self, is_wanted: fn(Deduction) -> Bool) -> Bool {
   match @ground {
-    :stated(_) => false
-    :supposed => facts.has(@fact)
-    :implied(from) => from.supposes_any(facts)
-    :combined(first, second) => first.supposes_any(facts) or second.supposes_any(facts)
+    :stated(_) | :supposed => is_wanted(self)
+    :implied(from) => from.rests_on(is_wanted)
+    :combined(first, second) => first.rests_on(is_wanted) or second.rests_on(is_wanted)
   }
 }

@@ -1,0 +1,61 @@
+// The solver's answers, once they've passed their checks. The rest of the game only sees these.
+import ./refutation { Refutation }
+import ./revelation { Revelation }
+import ./solver { Effort }
+import ./tree { Tree }
+
+// Lines that can't all be true, in the order in which they were said, and why not.
+pub data Clash { lines: List<Revelation>, argument: Refutation }
+
+pub type Verdict = possible(Tree) | impossible(Clash)
+
+pub spec fn is_right(verdict: Verdict, plot: [Revelation]) -> Bool {
+  match verdict {
+    :possible(tree) => tree.fits(plot)
+    :impossible(clash) => (every line in clash.lines { plot.has(line) })
+      and every tree: Tree { not tree.fits(clash.lines) }
+  }
+}
+
+// Returns none if the effort runs out first.
+pub fn judge_within(plot: [Revelation], effort: Effort) -> Verdict? {
+  claim if result is some(verdict) { is_right(verdict, plot) }
+
+  match try solver.solve(plot, effort) {
+    :found(tree) => {
+      if not tree.fits(plot) { panic("the solver's tree doesn't fit the plot") }
+      :possible(tree)
+    }
+    :refuted(argument) => {
+      lines = plot.filter(line => argument.cites(line))
+      if not argument.refutes(lines) { panic("the solver's argument has a flaw") }
+      :impossible(Clash { lines, argument })
+    }
+  }
+}
+
+// Decides the plot, however long that takes. A clash has no line that it could do without.
+pub fn judge(plot: [Revelation]) -> Verdict {
+  claim is_right(result, plot)
+
+  // A plot that some tree fits is never called impossible.
+  claim every tree: Tree {
+    if tree.fits(plot) { result is :possible(_) }
+  }
+
+  var verdict = judge_fully(plot)
+  for spare in plot {
+    invariant is_right(verdict, plot)
+
+    if verdict is :impossible(clash) and clash.lines.has(spare) {
+      without = judge_fully(clash.lines.filter(line => line != spare))
+      if without is :impossible(_) { verdict = without }
+    }
+  }
+
+  verdict
+}
+
+fn judge_fully(plot: [Revelation]) -> Verdict {
+  judge_within(plot, :unlimited) else panic("unlimited effort ran out")
+}
