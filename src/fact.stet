@@ -100,7 +100,8 @@ fn combine_ties(a: Face, one: Tie, b: Face, c: Face, other: Tie, d: Face) -> Fac
   }
 
   match (one, other) {
-    (:same, :apart) | (:parent, :not_parent) | (:related, :unrelated) if a == c and b == d =>
+    (:parent, :not_parent) | (:related, :unrelated) if a == c and b == d => :absurd
+    (:same, :apart | :unrelated | :married | :twin) if (a, b) == (c, d) or (a, b) == (d, c) =>
       :absurd
     (:same, _) if a == c => :tie(b, other, d)
     (:same, _) if a == d => :tie(c, other, b)

@@ -1,0 +1,46 @@
+import random
+import ./reading
+import ./revelation
+import ./verdict
+
+fn why(script: [Str]) -> Text {
+  :impossible(clash) = verdict.judge(script.map(line => reading.read(line))) else return "no clash"
+  explain(clash.argument).join("\n")
+}
+
+test "a chain of deductions is told in order" {
+  expect why(["Rex is Blair's father", "Victor is Blair's father", "Rex is older than Victor"])
+    == """
+      Victor is Blair's father and Rex is Blair's father, so Victor is really Rex.
+      Victor is really Rex, but Rex is older than Victor.
+      """
+}
+
+test "a broken law is named" {
+  expect why(["Rex is 82", "Blair is Rex's mother"]) == """
+    Blair is Rex's mother and Rex is 82, so Blair is at least 100.
+    But nobody lives past 99.
+    """
+  expect why(["Blair is Rex"]) == "Blair is a woman and Rex is a man, so they can't be one person."
+}
+
+test "each casting gets a case of its own" {
+  expect why(["Rex is back from the dead", "Rex was seen with Thorne", "Rex is Victor's twin"])
+    == """
+      Rex is back from the dead, so someone is Rex with another face.
+      Suppose it's Thorne.
+        Rex is really Thorne, but Rex was seen with Thorne.
+      Suppose it's Victor.
+        Rex is really Victor, but Rex is Victor's twin.
+      """
+}
+
+test "any clash is explained, and ends in its contradiction" (seed: u32) {
+  var rng = random.new(seed)
+  plot = rng.sample(revelation.all().filter(line => line is not :aged(_, age) or age % 9 == 0), 8)
+  :impossible(clash) = verdict.judge(plot) else return
+  last = explain(clash.argument).last() else panic("no explanation")
+  expect last.contains(", but ")
+    or last.contains("But nobody")
+    or last.ends_with("can't be one person.")
+}
