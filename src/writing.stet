@@ -1,0 +1,64 @@
+// How the computer comes up with its own lines, honest or not.
+import random { Rng }
+import ./revelation { Revelation }
+import ./tree { Tree }
+import ./verdict { Clash, judge, judge_within }
+
+// How many ideas to try for a line of some special kind, before settling for a plain one.
+const patience = 80
+
+// Returns every line that hasn't been said, in a random order that favors the dramatic ones. Honest
+// lines and plants both come from here, so that the kind of a line gives little away.
+pub fn pitch(plot: [Revelation], edit rng: Rng) -> List<Revelation> {
+  var ranked = List<(F64, Revelation)>()
+  for line in revelation.all() {
+    if line.find_in(plot) is none {
+      ranked.push((-(1.0 - rng.float()).ln() / appeal(line), line))
+    }
+  }
+
+  ranked.sorted_by(entry => entry.0).map(entry => entry.1)
+}
+
+// There are many ages and few ways to come back from the dead, which these weights make up for.
+fn appeal(line: Revelation) -> F64 {
+  match line {
+    :back_from_the_dead(_) => 6.0
+    :bond(_, :same | :parent, _) => 3.0
+    :bond(_, :married | :seen_together | :older, _) => 2.0
+    :bond(_, :grandparent | :sibling | :unrelated, _) => 0.8
+    :bond(_, :twin | :parent_in_law | :step_parent | :not_parent, _) => 0.6
+    :aged(_, age) => if age <= 80 { 0.1 } else { 0.02 }
+  }
+}
+
+// Returns the first pitch that keeps the plot possible.
+pub fn honest(plot: [Revelation], pitches: [Revelation]) -> Revelation? {
+  pitches.first_where(line => is_possible(plot + [line]))
+}
+
+// Returns an honest line that overturns the tree, and so is likely to look like a lie.
+pub fn twist(plot: [Revelation], tree: Tree, pitches: [Revelation]) -> Revelation? {
+  honest(plot, pitches.first_items(patience).filter(line => not tree.satisfies(line)))
+}
+
+// Returns a line that breaks the plot, in a clash of at least `subtlety` lines. It never clashes
+// with any one line, and the argument against it is simple enough for a person to find.
+pub fn plant(plot: [Revelation], pitches: [Revelation], subtlety: Size) -> Revelation? {
+  pitches.first_items(patience).first_where(line => {
+    judge(plot + [line]) is :impossible(clash)
+      and clash.lines.size >= subtlety
+      and is_fair(clash)
+      and plot.all(earlier => is_possible([earlier, line]))
+  })
+}
+
+// An argument with cases inside its cases is too much to ask of a player.
+fn is_fair(clash: Clash) -> Bool {
+  match clash.argument {
+    :absurd(_) => true
+    :whoever_links(_, cases) => cases.all(case => case is :absurd(_))
+  }
+}
+
+fn is_possible(plot: [Revelation]) -> Bool { judge_within(plot, :unlimited) is some(:possible(_)) }
