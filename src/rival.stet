@@ -1,0 +1,90 @@
+// The computer's side of an episode. It has limited effort for deciding whether to challenge. Once
+// it has let a line pass, it works the whole plot out in order to write its own, and so may find
+// out too late that it was fooled.
+import random { Rng }
+import ./revelation { Revelation }
+import ./solver { Effort }
+import ./tree { Tree }
+import ./verdict { Verdict, is_right, judge, judge_within }
+import ./writing
+
+// `diligence` is the solver's steps for each line of a plot that's being checked. `subtlety` is the
+// fewest lines in the clash of a planted contradiction.
+pub table Rank | title: Str   | diligence: Size | subtlety: Size {
+  intern       | "Intern"     | 3               | 3
+  veteran      | "Veteran"    | 5               | 3
+  showrunner   | "Showrunner" | 9               | 4
+}
+
+// Enough steps to see through a blunt contradiction in even the shortest plot.
+const base_steps = 12
+
+pub fn Rank.effort(self, plot: [Revelation]) -> Effort {
+  :steps(base_steps + @diligence * plot.size)
+}
+
+// `belief` is the verdict on the plot as it stood after the rival's own last line.
+pub type Rival { pub readonly rank: Rank, belief: Verdict, rng: Rng }
+
+pub fn Rival.new(rank: Rank, seed: Int) -> Rival {
+  Rival { rank, belief: :possible(Tree.of_strangers()), rng: random.new(seed) }
+}
+
+pub type Move = reveal(Revelation) | challenge
+type Opinion = consistent | broken | unsure
+
+// Whether the rival has a tree for this plot, either still in mind or from a check within its
+// effort.
+pub spec fn finds_consistent(rival: Rival, plot: [Revelation]) -> Bool {
+  (rival.belief is :possible(tree) and tree.fits(plot))
+    or judge_within(plot, rival.rank.effort(plot)) is some(:possible(_))
+}
+
+fn Rival.opinion(self, plot: [Revelation]) -> Opinion {
+  checked = judge_within(plot, @rank.effort(plot))
+  match (checked, @belief) {
+    (some(:possible(_)), _) => :consistent
+    (_, :possible(tree)) if tree.fits(plot) => :consistent
+    (some(:impossible(_)), _) | (_, :impossible(_)) => :broken
+    (none, :possible(_)) => :unsure
+  }
+}
+
+// Answers the player's last line, or opens the episode if there is none.
+pub fn Rival.respond(edit self, plot: [Revelation]) -> Move {
+  // The computer never challenges a plot that it has found consistent.
+  claim if result is :challenge { not finds_consistent(old self, plot) }
+
+  is_challenging = match @opinion(plot) {
+    :consistent => false
+    :broken => true
+    :unsure => @rng.chance(hunch_chance(plot))
+  }
+
+  if is_challenging { :challenge } else { :reveal(@write(plot)) }
+}
+
+// The longer a plot, the likelier it is that something in it is wrong.
+fn hunch_chance(plot: [Revelation]) -> F64 { min(0.025 * F64(plot.size - 1), 0.5) }
+
+// Plants grow likelier too, which brings a long episode to a head.
+fn plant_chance(plot: [Revelation]) -> F64 { min(0.15 + 0.03 * F64(plot.size), 0.8) }
+
+const twist_chance = 0.6
+
+fn Rival.write(edit self, plot: [Revelation]) -> Revelation {
+  pitches = writing.pitch(plot, edit @rng)
+  wanted = match judge(plot) {
+    :possible(_) if @rng.chance(plant_chance(plot)) => writing.plant(plot, pitches, @rank.subtlety)
+    :possible(tree) if @rng.chance(twist_chance) => writing.twist(plot, tree, pitches)
+    :possible(_) => none
+    // It was fooled, so it keeps a straight face and carries on from the plot that it knew.
+    :impossible(_) => writing.honest(plot[..plot.size - 1], pitches)
+  }
+
+  // At most one line before this was impossible, so nearly all of the ages are still unsaid.
+  line =
+    wanted else writing.honest(plot, pitches) else pitches.first() else panic("no line is left")
+  @belief = judge(plot + [line])
+  line
+}

@@ -1,0 +1,59 @@
+import ./reading
+
+fn script(lines: [Str]) -> List<Revelation> { lines.map(line => reading.read(line)) }
+
+test "a blunt contradiction is always challenged" {
+  var rival = Rival.new(each(Rank.all), each(0..5))
+  plot = script(
+    each(
+      ["Rex is 30", "Rex is 31"],
+      ["Rex is Blair's father", "Blair is Rex's mother"],
+      ["Rex is Victor", "Victor was seen with Rex"],
+      ["Rex is Blair's grandfather", "Rex is married to Blair"],
+    )
+  )
+
+  expect rival.respond(plot) == :challenge
+}
+
+// Rex and Victor have to be one man, who is Celeste's grandfather and so too old to be 50.
+const buried: List<Str> = [
+  "Rex is Blair's father",
+  "Thorne is married to Delphine",
+  "Blair is Celeste's mother",
+  "Victor is 50",
+  "Victor is Blair's father",
+]
+
+test "a buried contradiction gets past the intern, but not the showrunner" {
+  expect judge(script(buried)) is :impossible(_)
+  expect Rival.new(:intern, 0).opinion(script(buried)) == :unsure
+  expect Rival.new(:showrunner, 0).opinion(script(buried)) == :broken
+}
+
+test "a rival that was fooled challenges if the player adds another line" {
+  var rival = Rival.new(:intern, 0), plot = script(buried)
+  plot.push(rival.write(plot))
+  plot.push(:aged(:thorne, 99))
+  expect rival.respond(plot) == :challenge
+}
+
+test "a line that fits the tree in mind is never challenged, however long the plot" {
+  var rival = Rival.new(:intern, each(0..20)), plot = List<Revelation>()
+  while rival.belief is :possible(tree) {
+    line = revelation.all().first_where(line => tree.satisfies(line) and line.find_in(plot) is none)
+      else break
+    plot.push(line)
+    :reveal(reply) = rival.respond(plot) else panic("it challenged a plot that its own tree fits")
+    expect reply.find_in(plot) is none
+    plot.push(reply)
+  }
+
+  // Sooner or later it plants a contradiction, and knows it.
+  expect judge(plot) is :impossible(_)
+}
+
+test "the rival opens with a possible line" {
+  var rival = Rival.new(each(Rank.all), each(0..20))
+  expect rival.respond([]) is :reveal(line) and judge([line]) is :possible(_)
+}
