@@ -1,0 +1,71 @@
+import server/scenarios { run_command }
+
+// The Veteran's replies depend on its seed, so these tests have the player open.
+fn play_opening() -> u8 {
+  _ = play(:veteran, :player, 1) catch _ { return 1 }
+  0
+}
+
+// Returns what's printed when the player opens an episode and types these lines.
+fn transcript(typed: [u8]) -> Text {
+  var output = ""
+  scenarios.run(play_opening, autostart: false, () => {
+    result = run_command("", input: typed)
+    expect result.exit_code == 0 and result.stderr == ""
+    output = result.stdout
+  })
+
+  output
+}
+
+test "a refused line doesn't cost a turn" with scenarios {
+  expect transcript("!\nRex is 7\n\nRex is Blair's mother\nwhat\nrecap\nquit\n") == """
+    Your opening line?
+    There's nothing to challenge yet.
+    Your opening line?
+    Everyone on this show is from 18 to 99 years old.
+    Your opening line?
+    Your opening line?
+    Rex is a man, and can't be anyone's mother.
+    Your opening line?
+    That's not a line we can shoot. Type help for the wordings and the names.
+    Your opening line?
+    Nothing has happened yet.
+    Your opening line?
+
+    You storm out of the writers' room.
+
+    """
+}
+
+test "a line that isn't UTF-8 is refused" with scenarios {
+  expect transcript([255, 254, 10]).contains("not a line we can shoot")
+}
+
+test "a line can't be said twice" with scenarios {
+  output = transcript("r married b\nBlair is Rex's wife\nrecap\n")
+  expect output.contains("That's a rerun of line 1.")
+  expect output.contains(
+    "The story so far:\n   1. You:     Rex is married to Blair.\n   2. Veteran: "
+  )
+  expect not output.contains("   3. ")
+}
+
+test "the rival challenges a line that's plainly impossible" with scenarios {
+  output = transcript("Rex is Blair\n")
+  expect output.contains("The Veteran slams the script down.")
+  expect output.contains(
+    "Plot hole! No family tree fits this:\n   1. You:     Rex is really Blair.\n"
+  )
+}
+
+test "a challenge, a quit and the end of input each end with a tree" with scenarios {
+  output = transcript("Rex is 30\n" + each("CHALLENGE\n", "quit\n", ""))
+  expect output.contains("This family tree fits every line:") and output.contains("Rex (30)")
+}
+
+test "every example in the help can be read" {
+  examples = guide.help.lines().filter(line => line.starts_with("  "))
+  expect examples.size == 14
+  for example in examples { _ = reading.read(example.first_bytes(34)) }
+}

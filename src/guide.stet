@@ -1,0 +1,43 @@
+// What the game tells a player about itself.
+import ./cast { Face, Sex, generation, list_titles, oldest, youngest }
+
+fn titles(sex: Sex) -> Text { list_titles(Face.all.filter(face => face.sex == sex)) }
+
+pub fn rules() -> Text {
+  """
+    You and a rival writer take turns adding revelations to one plot. Instead of
+    adding one, you may challenge. If no family tree fits all that's been said,
+    you win the episode. If one does, you lose it. Both of you may bluff, and if
+    you add to a broken plot, the blame is yours.
+
+    The cast: {titles(:woman)} (women), {titles(:man)} (men).
+      * Two women, or two men, may be one person with a new face. But two faces
+        seen together are never one person.
+      * There's no budget for extras. If a line needs a third party, such as the
+        parent that two siblings share, it's one of these six.
+      * Everyone has at most one mother, one father and one spouse.
+      * Everyone is {youngest} to {oldest}, and at least {generation} years older than their children.
+        So nobody is ever their own ancestor.
+      * Blood relatives never marry, or have a child together.
+    """
+}
+
+pub const help = """
+  Type a revelation like one of these, about any of the cast:
+    Victor is Blair's father         or mother, son, daughter
+    Victor is not Blair's father
+    Delphine is Rex's grandmother    or grandfather, grandson, granddaughter
+    Blair is Rex's sister            or brother: they share at least one parent
+    Blair is Celeste's twin          siblings, with the same parents and age
+    Rex is not related to Celeste    by blood
+    Thorne is married to Blair
+    Victor is Rex's father-in-law    the father of Rex's spouse
+    Delphine is Blair's stepmother   her parent's wife, but not her mother
+    Victor is older than Rex         or younger
+    Delphine is 64
+    Rex is really Thorne             one person with two faces
+    Rex was seen with Victor         two people
+    Victor is back from the dead     he's also one of the other faces
+  Initials will do, as in: v father b, t married b, r seen v, d 64.
+  Or type: challenge (or just !), recap, rules, help, quit.
+  """
