@@ -1,25 +1,23 @@
 // Back From the Dead Again: a bluffing duel between soap opera writers.
 import cli
-import ./episode
+import io
 import ./guide
 import ./rival { Rank }
+import ./season
 
 // A bluffing duel between soap opera writers.
 data Options {
   rival: Rank = :veteran,  // whom you write against
-  seed: Int?,              // replay the same season
+  seed: Int?,              // makes the rival answer the same lines in the same way
 }
 
 Options is cli.Cli { rival as "--rival", seed as "--seed N" }
 
 fn main() -> u8 {
   options = cli.read<Options>("back-from-the-dead") catch e { return cli.report(e) }
-  seed = options.seed else Random.below(1_000_000)
   Console.print("BACK FROM THE DEAD AGAIN\n\n{guide.rules()}\n\n{guide.help}\n")
-  match episode.play(options.rival, :computer, seed) {
-    some(:player) => Console.print("You take the episode.")
-    some(:computer) => Console.print("The {options.rival.title} takes the episode.")
-    none => {}
+  season.play(options.rival, options.seed else Random.below(Int.max_value())) catch e {
+    return io.report(1, "back-from-the-dead: {e}")
   }
 
   0
