@@ -16,11 +16,11 @@ pub table Rank | title: Str   | diligence: Size | subtlety: Size {
   showrunner   | "Showrunner" | 9               | 4
 }
 
-// Enough steps to see through a blunt contradiction in even the shortest plot.
 const base_steps = 12
 
+// The rival always sees through any two lines, so a plot that short is checked in full.
 pub fn Rank.effort(self, plot: [Revelation]) -> Effort {
-  :steps(base_steps + @diligence * plot.size)
+  if plot.size <= 2 { :unlimited } else { :steps(base_steps + @diligence * plot.size) }
 }
 
 // `belief` is the verdict on the plot as it stood after the rival's own last line.
@@ -46,8 +46,12 @@ fn Rival.opinion(self, plot: [Revelation]) -> Opinion {
     (some(:possible(_)), _) => :consistent
     (_, :possible(tree)) if tree.fits(plot) => :consistent
     (some(:impossible(_)), _) | (_, :impossible(_)) => :broken
-    (none, :possible(_)) => :unsure
+    (none, :possible(_)) => if ends_bluntly(plot) { :broken } else { :unsure }
   }
+}
+
+fn ends_bluntly(plot: [Revelation]) -> Bool {
+  plot.last() is some(last) and writing.is_blunt(plot[..plot.size - 1], last)
 }
 
 // Answers the player's last line, or opens the episode if there is none.

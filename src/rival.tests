@@ -16,6 +16,24 @@ test "a blunt contradiction is always challenged" {
   expect rival.respond(plot) == :challenge
 }
 
+test "a clash of two lines is challenged even when it's too deep for the rival's effort" {
+  plot = script([
+    "Rex is 85",
+    "Celeste is Thorne's twin",
+    "Victor is back from the dead",
+    "Rex is Blair's brother",
+  ])
+  expect judge_within(plot, Rank.intern.effort(plot)) is none
+  var rival = Rival.new(:intern, each(0..5))
+  expect rival.respond(plot) == :challenge
+}
+
+test "a possible plot of two lines is never challenged on a hunch" {
+  var rival = Rival.new(:intern, 0)
+  expect rival.opinion(script(["Rex is Blair's grandfather", "Celeste is Thorne's twin"]))
+    == :consistent
+}
+
 // Rex and Victor have to be one man, who is Celeste's grandfather and so too old to be 50.
 const buried: List<Str> = [
   "Rex is Blair's father",

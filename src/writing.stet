@@ -49,8 +49,13 @@ pub fn plant(plot: [Revelation], pitches: [Revelation], subtlety: Size) -> Revel
     judge(plot + [line]) is :impossible(clash)
       and clash.lines.size >= subtlety
       and is_fair(clash)
-      and plot.all(earlier => is_possible([earlier, line]))
+      and not is_blunt(plot, line)
   })
+}
+
+// Whether the line clashes with some single line of the plot.
+pub fn is_blunt(plot: [Revelation], line: Revelation) -> Bool {
+  plot.any(earlier => not is_possible([earlier, line]))
 }
 
 // An argument with cases inside its cases is too much to ask of a player.
