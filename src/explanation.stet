@@ -36,7 +36,7 @@ fn open_role(line: Revelation) -> Text {
     :bond(_, :sibling | :twin, _) => "a parent of both"
     :bond(_, :parent_in_law, b) => "the child who married {b.title}"
     :bond(a, :step_parent, _) => "the parent who married {a.title}"
-    :back_from_the_dead(face) => "{face.title} with another face"
+    :back_from_the_dead(face) => "{face.title}'s other face"
     else => panic("this line has no link")
   }
 }

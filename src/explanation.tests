@@ -27,7 +27,7 @@ test "a broken law is named" {
 test "each casting gets a case of its own" {
   expect why(["Rex is back from the dead", "Rex was seen with Thorne", "Rex is Victor's twin"])
     == """
-      Rex is back from the dead, so someone is Rex with another face.
+      Rex is back from the dead, so someone is Rex's other face.
       Suppose it's Thorne.
         Rex is really Thorne, but Rex was seen with Thorne.
       Suppose it's Victor.
