@@ -1,6 +1,23 @@
 #!/bin/sh
-# Runs the built program, $PROGRAM, in an empty folder.
+# Tries the built program, $PROGRAM, on a live pipe and on a huge line. It runs in an empty folder.
 set -eu
 
-"$PROGRAM" < /dev/null > out
-grep -q 'BACK FROM THE DEAD AGAIN' out
+# The prompt arrives while the game is still waiting for the answer.
+mkfifo typed
+"$PROGRAM" --seed 1 < typed > out &
+game=$!
+exec 3> typed
+tries=0
+until grep -q 'Your line, or challenge?' out; do
+  tries=$((tries + 1))
+  [ "$tries" -le 100 ] || { echo "no prompt after 10 seconds"; exit 1; }
+  sleep 0.1
+done
+echo challenge >&3
+exec 3>&-
+wait "$game"
+grep -q 'This family tree fits every line' out
+
+# A line of a megabyte is refused like any other.
+{ head -c 1000000 /dev/zero | tr '\0' x; echo; echo quit; } | "$PROGRAM" > out
+grep -q 'not a line we can shoot' out
