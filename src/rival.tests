@@ -75,3 +75,19 @@ test "the rival opens with a possible line" {
   var rival = Rival.new(each(Rank.all), each(0..20))
   expect rival.respond([]) is :reveal(line) and judge([line]) is :possible(_)
 }
+
+test "the rival still answers when every possible line has been said" {
+  var rng = random.new(each(0..3)), plot = List<Revelation>()
+  for line in writing.pitch([], edit rng) {
+    if line.find_in(plot) is none
+        and judge_within(plot + [line], :unlimited) is some(:possible(_)) {
+      plot.push(line)
+    }
+  }
+
+  expect plot.size > 50
+  var rival = Rival.new(:showrunner, 0)
+  rival.belief = judge(plot)
+  expect rival.respond(plot) is :reveal(line) and line.find_in(plot) is none
+  expect rival.belief is :impossible(_)
+}
