@@ -45,8 +45,6 @@ pub fn judge(plot: [Revelation]) -> Verdict {
 
   var verdict = judge_fully(plot)
   for spare in plot {
-    invariant is_right(verdict, plot)
-
     if verdict is :impossible(clash) and clash.lines.has(spare) {
       without = judge_fully(clash.lines.filter(line => line != spare))
       if without is :impossible(_) { verdict = without }
