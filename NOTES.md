@@ -19,6 +19,25 @@ SPEC.md is a short brief. These readings of it shape the game, and the owner may
 3. Nobody is ever their own ancestor.
 4. Two faces seen together are never one person.
 5. The computer never challenges a plot that it has found consistent.
-6. Every episode ends with a tree or the clashing lines.
+6. Every episode that has a line ends with a tree or the clashing lines, even if I quit.
 7. The game never takes my line to mean something else, and a line that it refuses doesn't cost me my
    turn.
+
+## Other rules
+- The computer opens the first episode, and then the writers take turns to open.
+- A line can't be said twice in an episode, even turned round. One that merely follows from the plot
+  is allowed, and so is one that's impossible by itself.
+- A line is refused if it names one face twice, gives an age outside 18 to 99, or calls a man a mother
+  or the like.
+- "Rex is not Victor" is taken as "Rex was seen with Victor", which means the same. Parenthood and
+  being related are the only other things that can be denied.
+- Any two faces may marry, whatever their sex. There's no divorce, and every line is true at once.
+- The computer always catches a line that clashes with one earlier line. Until it has no honest line
+  left, it never plants such a line, or one whose argument needs cases within cases.
+- When its check runs out of effort, the computer may challenge on a hunch, more often in a long plot.
+- If the computer finds out that it was fooled after it let a line pass, it writes on as if nothing
+  were wrong, and challenges at its next turn.
+- The clash that's printed ends with the line where the plot first broke. Its explanation sums up
+  cases within cases in one sentence.
+- Where the plot leaves an age open, the tree stays near to a fixed age for that face.
+- Quitting, or the end of input, ends the season with no winner and exit code 0.
