@@ -1,5 +1,4 @@
 // The solver's working: the facts so far, and all that the rules make of them.
-import arrays
 import ./cast { Age, Face, Sex, oldest, youngest }
 import ./fact { Fact, Tie, combine, implied_by }
 import ./refutation { Deduction, Ground }
@@ -46,18 +45,21 @@ pub fn Notebook.study_next(edit self) -> Frozen<Deduction>? {
 // finished and has no contradiction.
 pub fn Notebook.tree(self) -> Tree {
   ages = @ages()
-  leads = arrays.map(Face.all, face => {
-    Face.all.first_where(other => @knows(:tie(other, :same, face))) else panic("a face is itself")
-  })
+  var tree = Tree.of_strangers()
+  for index, face in Face.all {
+    if Face.all[..index].first_where(other => @knows(:tie(other, :same, face))) is some(lead) {
+      tree.leads[index] = lead
+    }
 
-  people = arrays.map(Face.all, face => Person {
-    age: Age(ages[Int(face)]),
-    mother: @parent_of(face, :woman),
-    father: @parent_of(face, :man),
-    spouse: Face.all.first_where(other => @knows(:tie(face, :married, other))),
-  })
+    tree.people[index] = Person {
+      age: Age(ages[index]),
+      mother: @parent_of(face, :woman),
+      father: @parent_of(face, :man),
+      spouse: Face.all.first_where(other => @knows(:tie(face, :married, other))),
+    }
+  }
 
-  Tree { leads, people }
+  tree
 }
 
 fn Notebook.parent_of(self, child: Face, sex: Sex) -> Face? {

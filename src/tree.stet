@@ -1,7 +1,6 @@
 // Family trees, the laws that they obey, and what it takes for one to satisfy a revelation.
 // This module defines what "possible" means. Every verdict is checked against it.
-import arrays
-import ./cast { Age, Face, cast_size, generation, oldest }
+import ./cast { Age, Face, cast_size, generation, oldest, youngest }
 import ./revelation { Bond, Revelation }
 
 // A relative is named by any one of their faces, or is none if the tree doesn't show one.
@@ -12,7 +11,9 @@ pub data Tree { leads: [Face; cast_size], people: [Person; cast_size] }
 
 // Returns the tree in which every face is a stranger to every other.
 pub fn Tree.of_strangers() -> Tree {
-  Tree { leads: Face.all, people: arrays.map(Face.all, face => Person { age: face.looks }) }
+  var people = [Person { age: youngest }; cast_size]
+  for face in Face.all { people[Int(face)].age = face.looks }
+  Tree { leads: Face.all, people }
 }
 
 pub fn Tree.person(self, face: Face) -> Person { @people[Int(@leads[Int(face)])] }
