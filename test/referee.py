@@ -2,15 +2,16 @@
 """Plays seasons against the built program, and referees them from what it prints.
 
 The laws are written here from the rules screen, and share no code with the game. Each printed
-tree has to obey them and satisfy every line. Each clash has to be made of lines that were said.
+tree has to obey them and satisfy every line. Each clash has to be made of lines that were said,
+which no tree at all fits when brute_force.py tries them all.
 """
 import os
 import random
 import re
 import subprocess
 
-WOMEN, MEN = ["Blair", "Celeste", "Delphine"], ["Rex", "Thorne", "Victor"]
-FACES = WOMEN + MEN
+from brute_force import FACES, WOMEN, is_possible, parse
+
 WORDINGS = [
     "{a} is {b}'s parent", "{a} is not {b}'s parent", "{a} is {b}'s grandparent",
     "{a} is {b}'s sibling", "{a} is {b}'s twin", "{a} is not related to {b}",
@@ -56,11 +57,8 @@ class Tree:
                 assert self.spouse[spouse] == person and not self.related(person, spouse)
 
     def satisfies(self, line):
-        names = "|".join(FACES)
-        people = [self.who[face] for face in re.findall(names, line)]
-        a, b = people[0], people[-1]
-        wording = re.sub(names, "_", line)
-        wording = re.sub("sister|brother", "sibling", re.sub("mother|father", "parent", wording))
+        wording, first, last = parse(line)
+        a, b = self.who[first], self.who[last]
         parents, spouse, age = self.parents, self.spouse, self.age
         siblings = a != b and bool(parents[a] & parents[b])
         return {
@@ -81,6 +79,18 @@ class Tree:
         }.get(wording, False)
 
 
+def sentences(rows):
+    return [CREDIT.fullmatch(row)[3] for row in rows]
+
+
+def check_clash(clash, lines):
+    assert clash and clash == [line for line in lines if line in clash]
+    assert not is_possible(sentences(clash)), "some tree fits the clash"
+    for spare in clash:
+        assert is_possible(sentences(row for row in clash if row != spare)), f"spare: {spare}"
+    assert is_possible(sentences(lines[: lines.index(clash[-1])])), "the plot broke earlier"
+
+
 def referee(episode):
     """Checks one finished episode, and returns how it ended."""
     said, ending = episode.split('"Show me how that makes sense!"\n')
@@ -89,18 +99,18 @@ def referee(episode):
     assert you_challenged == (CREDIT.fullmatch(lines[-1])[2] != "You")
 
     heading, *rows = ending.splitlines()
-    is_possible = heading.startswith("It all makes sense!")
-    if is_possible:
+    has_tree = heading.startswith("It all makes sense!")
+    if has_tree:
         tree = Tree(row for row in rows if row.startswith("    "))
         tree.check_laws()
-        for line in lines:
-            assert tree.satisfies(CREDIT.fullmatch(line)[3]), line
+        for line in sentences(lines):
+            assert tree.satisfies(line), line
+        assert is_possible(sentences(lines)), "brute_force.py missed this tree"
     else:
-        clash = rows[: rows.index("Here's why:")]
-        assert clash and set(clash) <= set(lines)
+        check_clash(rows[: rows.index("Here's why:")], lines)
 
-    assert ("You take the episode" in ending) == (you_challenged != is_possible)
-    return you_challenged, is_possible
+    assert ("You take the episode" in ending) == (you_challenged != has_tree)
+    return you_challenged, has_tree
 
 
 def random_move(rng):
