@@ -9,6 +9,7 @@ import os
 import random
 import re
 import subprocess
+import threading
 
 from brute_force import FACES, WOMEN, is_possible, parse
 
@@ -20,6 +21,8 @@ WORDINGS = [
     "{a} is back from the dead",
 ]
 CREDIT = re.compile(r" *(\d+)\. (\w+): +(.*)\.")
+CLOSING = re.compile(r"^(.* slams? the script down\..*|You storm out.*)\n", re.M)
+PROMPTS = ["Your opening line?\n", "Your line, or challenge?\n"]
 BRANCH = re.compile(r"    ([│├└─ ]*)(\w[\w =]*) \((\d+|see above)\)(?:, married to (.*))?")
 
 
@@ -92,11 +95,14 @@ def check_clash(clash, lines):
 
 
 def referee(episode):
-    """Checks one finished episode, and returns how it ended."""
-    said, ending = episode.split('"Show me how that makes sense!"\n')
+    """Checks one finished episode. Returns who ended it, whether it had a tree, and its length."""
+    said, closing, ending = CLOSING.split(episode)
     lines = [row for row in said.splitlines() if CREDIT.fullmatch(row)]
-    you_challenged = said.endswith("You slam the script down. ")
-    assert you_challenged == (CREDIT.fullmatch(lines[-1])[2] != "You")
+    numbers, authors, _ = zip(*(CREDIT.fullmatch(line).groups() for line in lines))
+    assert list(map(int, numbers)) == list(range(1, len(lines) + 1))
+    assert all(first != second for first, second in zip(authors, authors[1:]))
+    you_ended = closing.startswith("You")
+    assert you_ended == (authors[-1] != "You")
 
     heading, *rows = ending.splitlines()
     has_tree = heading.startswith("It all makes sense!")
@@ -109,30 +115,96 @@ def referee(episode):
     else:
         check_clash(rows[: rows.index("Here's why:")], lines)
 
-    assert ("You take the episode" in ending) == (you_challenged != has_tree)
-    return you_challenged, has_tree
+    if "storm out" in closing:
+        assert "the episode." not in ending
+        return "quit", has_tree, len(lines)
+    assert ("You take the episode" in ending) == (you_ended != has_tree)
+    return "you" if you_ended else "rival", has_tree, len(lines)
 
 
-def random_move(rng):
+def check_score(output):
+    yours = theirs = 0
+    for taker, shown in re.findall(r"^(You|The \w+) takes? the episode\. (.*)", output, re.M):
+        assert max(yours, theirs) < 3
+        yours, theirs = yours + (taker == "You"), theirs + (taker != "You")
+        assert re.fullmatch(rf"You {yours}, \w+ {theirs}\.", shown)
+    assert ("The show is yours." in output) == (yours == 3)
+    assert ("you're written out" in output) == (theirs == 3)
+    assert ("You storm out" in output) == (max(yours, theirs) < 3)
+
+
+def random_line(rng):
     a, b = rng.sample(FACES, 2)
-    return "!" if rng.random() < 0.2 else rng.choice(WORDINGS).format(a=a, b=b, age=rng.randint(18, 99))
+    return rng.choice(WORDINGS).format(a=a, b=b, age=rng.randint(18, 99))
 
 
-endings = set()
-for seed in range(150):
-    rng = random.Random(seed)
+def careless(rng, plot):
+    return "!" if rng.random() < 0.2 else random_line(rng)
+
+
+def honest(rng, plot):
+    """Keeps the plot possible, so an episode lasts until the rival plants a line or has a hunch."""
+    if is_possible(plot):
+        for line in (random_line(rng) for _ in range(100)):
+            if is_possible(plot + [line]):
+                return line
+    return "!"
+
+
+def bluffer(rng, plot):
+    """Builds an honest plot, and then breaks it with a line that clashes with no single other."""
+    if len(plot) >= 5 and is_possible(plot):
+        for line in (random_line(rng) for _ in range(20)):
+            if not is_possible(plot + [line]) and all(is_possible([old, line]) for old in plot):
+                return line
+    return honest(rng, plot)
+
+
+def quitter(rng, plot):
+    move = honest(rng, plot)
+    return "quit" if move == "!" or len(plot) >= 7 else move
+
+
+def play(player, seed):
+    """Returns all that a season prints. The player sees each line before it answers."""
+    rng, output, plot = random.Random(seed), "", []
     rival = ["intern", "veteran", "showrunner"][seed % 3]
-    output = subprocess.run(
+    with subprocess.Popen(
         [os.environ["PROGRAM"], "--rival", rival, "--seed", str(seed)],
-        input="".join(random_move(rng) + "\n" for _ in range(300)),
-        stdout=subprocess.PIPE, encoding="utf-8", check=True, timeout=60,
-    ).stdout
-    for episode in output.split("=== Episode")[1:]:
+        stdin=subprocess.PIPE, stdout=subprocess.PIPE, encoding="utf-8",
+    ) as game:
+        watchdog = threading.Timer(60, game.kill)
+        watchdog.daemon = True
+        watchdog.start()
+        for row in game.stdout:
+            output += row
+            if row.startswith("=== Episode"):
+                plot = []
+            elif (credit := CREDIT.match(row)) and int(credit[1]) > len(plot):  # A clash repeats lines.
+                assert credit[2] != "You" or parse(credit[3]) == parse(move), (move, row)
+                plot.append(credit[3])
+            elif row in PROMPTS:
+                move = player(rng, plot)
+                print(move, file=game.stdin, flush=True)
+    watchdog.cancel()
+    assert game.returncode == 0, output
+    return output
+
+
+endings, lengths = set(), []
+for player, seasons in [(careless, 150), (honest, 40), (bluffer, 40), (quitter, 30)]:
+    for seed in range(seasons):
+        output = play(player, seed)
         try:
-            endings.add(referee(episode))
+            check_score(output)
+            for episode in output.split("=== Episode")[1:]:
+                ender, has_tree, length = referee(episode)
+                endings.add((ender, has_tree))
+                lengths.append(length)
         except AssertionError:
-            print(f"seed {seed}, episode{episode}")
+            print(f"{player.__name__}, seed {seed}:\n{output[output.index('=== Episode'):]}")
             raise
 
-# Each writer has both won and lost a challenge.
-assert len(endings) == 4, endings
+# Each writer has both won and lost a challenge, and a quit has led to both a tree and a clash.
+assert len(endings) == 6, endings
+assert sum(length >= 10 for length in lengths) >= 20, "too few episodes were long"
