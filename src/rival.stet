@@ -4,7 +4,7 @@
 import random { Rng }
 import ./revelation { Revelation }
 import ./solver { Effort }
-import ./tree { Tree }
+import ./tree { Tree, is_impossible }
 import ./verdict { Verdict, is_right, judge, judge_within }
 import ./writing
 
@@ -26,7 +26,12 @@ pub fn Rank.effort(self, plot: [Revelation]) -> Effort {
 // `belief` is the verdict on the plot as it stood after the rival's own last line.
 pub type Rival { pub readonly rank: Rank, belief: Verdict, rng: Rng }
 
+// Whether the rival has a tree in mind for this plot, or else a clash among its lines.
+pub spec fn has_in_mind(rival: Rival, plot: [Revelation]) -> Bool { is_right(rival.belief, plot) }
+
 pub fn Rival.new(rank: Rank, seed: Int) -> Rival {
+  claim result.rank == rank and has_in_mind(result, [])
+
   Rival { rank, belief: :possible(Tree.of_strangers()), rng: random.new(seed) }
 }
 
@@ -38,6 +43,12 @@ type Opinion = consistent | broken | unsure
 pub spec fn finds_consistent(rival: Rival, plot: [Revelation]) -> Bool {
   (rival.belief is :possible(tree) and tree.fits(plot))
     or judge_within(plot, rival.rank.effort(plot)) is some(:possible(_))
+}
+
+// Whether the rival has a clash for this plot, in either of the same two ways.
+spec fn finds_broken(rival: Rival, plot: [Revelation]) -> Bool {
+  (rival.belief is :impossible(_) and has_in_mind(rival, plot))
+    or judge_within(plot, rival.rank.effort(plot)) is some(:impossible(_))
 }
 
 fn Rival.opinion(self, plot: [Revelation]) -> Opinion {
@@ -58,6 +69,20 @@ fn ends_bluntly(plot: [Revelation]) -> Bool {
 pub fn Rival.respond(edit self, plot: [Revelation]) -> Move {
   // The computer never challenges a plot that it has found consistent.
   claim if result is :challenge { not finds_consistent(old self, plot) }
+
+  // It always challenges one that it has found broken.
+  claim if finds_broken(old self, plot) { result is :challenge }
+
+  // It always challenges a line that clashes with a single earlier one.
+  claim every position in 0..plot.size - 1 {
+    if is_impossible([plot[position], plot[plot.size - 1]]) { result is :challenge }
+  }
+
+  // It keeps the tree for its own line in mind, or the clash if it knows that the plot is broken.
+  claim if result is :reveal(line) { has_in_mind(self, plot + [line]) }
+
+  // It never repeats a line.
+  claim if result is :reveal(line) { line.find_in(plot) is none }
 
   is_challenging = match @opinion(plot) {
     :consistent => false

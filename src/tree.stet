@@ -166,6 +166,10 @@ pub fn Tree.fits(self, plot: [Revelation]) -> Bool {
   @is_lawful() and plot.all(line => @satisfies(line))
 }
 
+pub spec fn is_impossible(plot: [Revelation]) -> Bool {
+  every tree: Tree { not tree.fits(plot) }
+}
+
 // An ancestor's ancestor is an ancestor.
 pub proof fn descent_is_transitive(tree: Tree, face: Face, middle: Face, elder: Face) {
   require descends(tree, face, middle), descends(tree, middle, elder)

@@ -1,7 +1,7 @@
 // How the computer comes up with its own lines, honest or not.
 import random { Rng }
 import ./revelation { Revelation }
-import ./tree { Tree }
+import ./tree { Tree, is_impossible }
 import ./verdict { Clash, judge, judge_within }
 
 // How many ideas to try for a line of some special kind, before settling for a plain one.
@@ -10,6 +10,8 @@ const patience = 80
 // Returns every line that hasn't been said, in a random order that favors the dramatic ones. Honest
 // lines and plants both come from here, so that the kind of a line gives little away.
 pub fn pitch(plot: [Revelation], edit rng: Rng) -> List<Revelation> {
+  claim every line in result { line.find_in(plot) is none }
+
   var ranked = List<(F64, Revelation)>()
   for line in revelation.all() {
     if line.find_in(plot) is none {
@@ -45,6 +47,10 @@ pub fn twist(plot: [Revelation], tree: Tree, pitches: [Revelation]) -> Revelatio
 // Returns a line that breaks the plot, in a clash of at least `subtlety` lines. It never clashes
 // with any one line, and the argument against it is simple enough for a person to find.
 pub fn plant(plot: [Revelation], pitches: [Revelation], subtlety: Size) -> Revelation? {
+  claim if result is some(line) {
+    is_impossible(plot + [line]) and every earlier in plot { not is_impossible([earlier, line]) }
+  }
+
   pitches.first_items(patience).first_where(line => {
     judge(plot + [line]) is :impossible(clash)
       and clash.lines.size >= subtlety
