@@ -108,7 +108,7 @@ fn Rival.write(edit self, plot: [Revelation]) -> Revelation {
     :possible(tree) if @rng.chance(twist_chance) => writing.twist(plot, tree, pitches)
     :possible(_) => none
     // It was fooled, so it keeps a straight face and carries on from the plot that it knew.
-    :impossible(_) => writing.honest(plot[..plot.size - 1], pitches)
+    :impossible(_) => writing.cover_up(plot, pitches)
   }
 
   // At most one line before this was impossible, so nearly all of the ages are still unsaid.

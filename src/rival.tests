@@ -91,3 +91,12 @@ test "the rival still answers when every possible line has been said" {
   expect rival.respond(plot) is :reveal(line) and line.find_in(plot) is none
   expect rival.belief is :impossible(_)
 }
+
+test "a rival that was fooled doesn't flatly contradict the line that fooled it" {
+  plot = script(buried)
+  for seed in 0..100 {
+    var rival = Rival.new(:intern, seed)
+    line = rival.write(plot)
+    expect not writing.is_blunt(plot, line)
+  }
+}

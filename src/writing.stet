@@ -59,6 +59,19 @@ pub fn plant(plot: [Revelation], pitches: [Revelation], subtlety: Size) -> Revel
   })
 }
 
+// Returns a line to follow the one that broke the plot. It fits all that came before that one, and
+// doesn't give the game away by clashing with it outright.
+pub fn cover_up(plot: [Revelation], pitches: [Revelation]) -> Revelation? {
+  require not plot.is_empty()
+  claim if result is some(line) {
+    every earlier in plot { not is_impossible([earlier, line]) }
+  }
+
+  pitches.first_where(
+    line => is_possible(plot[..plot.size - 1] + [line]) and not is_blunt(plot, line)
+  )
+}
+
 // Whether the line clashes with some single line of the plot.
 pub fn is_blunt(plot: [Revelation], line: Revelation) -> Bool {
   plot.any(earlier => not is_possible([earlier, line]))
