@@ -1,54 +1,48 @@
 // Draws a family tree in lines of text.
 import ./cast { Face }
+import ./layout { Fork, Row, lay_out }
 import ./tree { Tree }
 
-// Each child hangs below each of their parents, and is drawn in full only the first time.
 pub fn draw(tree: Tree) -> List<Text> {
-  var lines = List<Text>(), drawn = Set<Face>()
-  for face in people(tree) {
-    if not Face.all.any(parent => tree.is_parent(parent, face)) {
-      draw_branch(tree, face, "", "", edit drawn, edit lines)
+  // There's a line for each row of the layout, in order.
+  claim result == lay_out(tree).map(row => row_text(tree, row))
+
+  lay_out(tree).map(row => row_text(tree, row))
+}
+
+fn row_text(tree: Tree, row: Row) -> Text {
+  // A full row gives the person's age, and their spouse if and only if they have one.
+  spec start = "{twig(row.forks)}{full_name(tree, row.face)} ({tree.age(row.face)})"
+  claim every spouse: Face {
+    if not row.is_repeat and tree.is_married(row.face, spouse) {
+      result == start + ", married to " + full_name(tree, spouse)
     }
   }
 
-  lines
+  claim row.is_repeat or result == start or any spouse: Face { tree.is_married(row.face, spouse) }
+
+  named = twig(row.forks) + full_name(tree, row.face)
+  if row.is_repeat { return "{named} (see above)" }
+
+  aged = "{named} ({tree.age(row.face)})"
+  spouse = tree.person(row.face).spouse else return aged
+  "{aged}, married to {full_name(tree, spouse)}"
 }
 
-// Returns one face for each person, oldest first.
-fn people(tree: Tree) -> List<Face> {
-  Face.all.filter(face => faces_of(tree, face)[0] == face).sorted_by(face => -tree.age(face))
-}
+// Each generation is indented by three columns.
+fn twig(forks: [Fork]) -> Text {
+  claim result.char_count() == 3 * forks.size
 
-fn faces_of(tree: Tree, face: Face) -> List<Face> {
-  Face.all.filter(other => tree.is_same(face, other))
+  var text = ""
+  for index, fork in forks {
+    invariant text.char_count() == 3 * index
+
+    text += if index == forks.size - 1 { fork.tip } else { fork.rail }
+  }
+
+  text
 }
 
 fn full_name(tree: Tree, face: Face) -> Text {
-  faces_of(tree, face).map(other => other.title).join(" = ")
-}
-
-// `twig` starts this person's line, and `margin` starts the lines of their descendants.
-fn draw_branch(
-  tree: Tree,
-  face: Face,
-  twig: Str,
-  margin: Str,
-  edit drawn: Set<Face>,
-  edit lines: List<Text>,
-) {
-  if drawn.has(face) {
-    return lines.push("{twig}{full_name(tree, face)} (see above)")
-  }
-
-  drawn.add(face)
-
-  var line = "{twig}{full_name(tree, face)} ({tree.age(face)})"
-  if tree.person(face).spouse is some(spouse) { line += ", married to {full_name(tree, spouse)}" }
-  lines.push(line)
-
-  children = people(tree).filter(child => tree.is_parent(face, child))
-  for index, child in children {
-    (fork, rail) = if index == children.size - 1 { ("└─ ", "   ") } else { ("├─ ", "│  ") }
-    draw_branch(tree, child, margin + fork, margin + rail, edit drawn, edit lines)
-  }
+  Face.all.filter(other => tree.is_same(face, other)).map(other => other.title).join(" = ")
 }

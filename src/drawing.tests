@@ -1,4 +1,7 @@
+import random
+import ./cast { Age }
 import ./tree { Person }
+import ./revelation
 
 test "a tree shows every person, age, marriage and parent" {
   var tree = Tree.of_strangers()
@@ -21,4 +24,61 @@ test "a tree shows every person, age, marriage and parent" {
 test "strangers stand alone, oldest first" {
   expect draw(Tree.of_strangers()).join(", ")
     == "Victor (61), Delphine (52), Thorne (38), Blair (34), Celeste (27), Rex (23)"
+}
+
+// Makes random changes, and keeps those that leave the tree lawful.
+fn random_tree(seed: Int) -> Tree {
+  var rng = random.new(seed), tree = Tree.of_strangers()
+  for edit person in tree.people { person.age = Age(18 + 9 * rng.below(10)) }
+  for _ in 0..60 {
+    var changed = tree
+    index = rng.below(6)
+    other = Face.all[rng.below(6)]
+    match rng.below(20) {
+      0 => changed.leads[index] = other
+      1 => {
+        changed.people[index].spouse = other
+        changed.people[Int(other)].spouse = Face.all[index]
+      }
+      2..=10 => changed.people[index].mother = other
+      else => changed.people[index].father = other
+    }
+
+    if changed.fits([]) { tree = changed }
+  }
+
+  tree
+}
+
+fn faces_in(text: Str) -> List<Face> { Face.all.filter(face => text.contains(face.title)) }
+
+// Reads a drawing as a player would, from its text alone.
+fn read_back(lines: [Text]) -> Tree {
+  var tree = Tree.of_strangers(), above = List<Face>()
+  for line in lines {
+    (name, some(details)) = line.cut('(') else panic("a row has no age")
+    lead = faces_in(name)[0]
+    for face in faces_in(name) { tree.leads[Int(face)] = lead }
+
+    edit person = tree.people[Int(lead)]
+    if details.cut(')').0.to_int() is some(age) {
+      person.age = Age(age)
+      person.spouse = faces_in(details).first()
+    }
+
+    above.truncate(name.cut_text(lead.title).0.char_count() / 3)
+    if above.last() is some(parent) {
+      if parent.sex is :woman { person.mother = parent } else { person.father = parent }
+    }
+
+    above.push(lead)
+  }
+
+  tree
+}
+
+test "a drawing reads back as a tree that satisfies just the same lines" (seed: u32) {
+  tree = random_tree(seed)
+  seen = read_back(draw(tree))
+  for line in revelation.all() { expect seen.satisfies(line) == tree.satisfies(line) }
 }
