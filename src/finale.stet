@@ -1,21 +1,59 @@
 // The end of an episode: a family tree, or the lines that clash.
 import ./drawing
 import ./explanation
+import ./layout { lay_out, shows }
 import ./revelation { Revelation }
 import ./script { Script, Writer }
-import ./tree { Tree }
+import ./tree { Tree, lawful }
 import ./verdict { Clash, Verdict, is_right, judge }
+
+const why_heading = "Here's why:"
+
+// The rows that a function has printed so far.
+spec fn screen() -> [Text] { Console.print.calls.map(call => call.args.t) }
+
+// Whether the rows are a heading and then a faithful drawing of the tree, and nothing else.
+spec fn shows_tree(rows: [Text], tree: Tree) -> Bool {
+  rows.size > 0
+    and rows[1..] == drawing.draw(tree).map(line => "    {line}")
+    and shows(lay_out(tree), tree)
+}
+
+// Whether the rows between the two headings are just the lines of the clash, as they were first
+// shown.
+spec fn shows_clash(rows: [Text], script: Script, clash: Clash) -> Bool {
+  listed = credits(script, clash.lines, script.plot.size)
+  rows.size > 0 and (listed + [why_heading]).is_prefix_of(rows[1..])
+}
+
+// The credits of these lines, among the first `count` of the plot.
+spec fn credits(script: Script, lines: [Revelation], count: Int) -> [Text] {
+  require count <= script.plot.size
+
+  range_list(0, count)
+    .filter(position => lines.has(script.plot[position]))
+    .map(position => script.credit(position))
+}
+
+spec fn shows_verdict(rows: [Text], script: Script, verdict: Verdict) -> Bool {
+  match verdict {
+    :possible(tree) => shows_tree(rows, tree)
+    :impossible(clash) => shows_clash(rows, script, clash)
+  }
+}
 
 // Settles a challenge by the writer whose turn it is, and returns the winner.
 pub fn settle(script: Script) -> Writer {
   // A challenge fails only when a printed family tree satisfies every revelation.
   claim if result != script.whose_turn() {
-    any print_tree(tree) returned _ { tree.fits(script.plot) }
+    any print_tree(tree) returned _ { tree.fits(script.plot) and shows_tree(screen(), tree) }
   }
 
   // It succeeds only when the clashing lines are printed, and no tree at all would have done.
   claim if result == script.whose_turn() {
-    any print_clash(_, clash) returned _ { is_right(:impossible(clash), script.plot) }
+    any print_clash(_, clash) returned _ {
+      is_right(:impossible(clash), script.plot) and shows_clash(screen(), script, clash)
+    }
   }
 
   claim if result == script.whose_turn() {
@@ -29,6 +67,8 @@ pub fn settle(script: Script) -> Writer {
 }
 
 pub fn print_verdict(script: Script) -> Verdict {
+  claim is_right(result, script.plot) and shows_verdict(screen(), script, result)
+
   verdict = judge_in_order(script.plot)
   match verdict {
     :possible(tree) => print_tree(tree)
@@ -51,16 +91,22 @@ fn judge_in_order(plot: [Revelation]) -> Verdict {
 }
 
 fn print_tree(tree: Tree) {
+  claim if lawful(tree) { shows_tree(screen(), tree) }
+
   Console.print("It all makes sense! This family tree fits every line:")
   for line in drawing.draw(tree) { Console.print("    {line}") }
 }
 
 fn print_clash(script: Script, clash: Clash) {
+  claim shows_clash(screen(), script, clash)
+
   Console.print("Plot hole! No family tree fits this:")
   for position, line in script.plot {
+    invariant screen().size > 0 and screen()[1..] == credits(script, clash.lines, position)
+
     if clash.lines.has(line) { Console.print(script.credit(position)) }
   }
 
-  Console.print("Here's why:")
+  Console.print(why_heading)
   for sentence in explanation.explain(clash.argument) { Console.print("    {sentence}") }
 }
