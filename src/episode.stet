@@ -5,16 +5,65 @@ import ./finale
 import ./guide
 import ./reading
 import ./revelation { Revelation }
-import ./rival { Move, Rank, Rival }
+import ./rival { Move, Rank, Rival, has_in_mind }
 import ./script { Script, Writer }
+
+// Whether the script has just the lines that have been aired so far, in order and with their
+// authors.
+spec fn was_aired(script: Script) -> Bool {
+  air.calls.size == script.plot.size and every air(aired, _) returned _ {
+    aired.plot.is_prefix_of(script.plot)
+      and aired.opener == script.opener
+      and aired.rank == script.rank
+  }
+}
+
+// Whether this is the move that the writer last made.
+spec fn has_moved(writer: Writer, move: Move) -> Bool {
+  if writer is :player {
+    last ask returned some(made) and made == move
+  } else {
+    last Rival.respond returned made and made == move
+  }
+}
 
 // Returns the winner, or none if the player walks out.
 pub fn play(rank: Rank, opener: Writer, seed: Int) -> Writer? {
   // An episode is only ever won by a challenge, which prints a tree or the clashing lines.
   claim if succeeds and result is some(winner) { finale.settle(_) returned winner }
 
+  // A challenge is settled on the lines that were shown, and for the writer who made it.
+  claim before finale.settle(script) {
+    was_aired(script) and script.opener == opener and has_moved(script.whose_turn(), :challenge)
+  }
+
+  // An episode that has a line ends with a verdict on all of its lines, even after a quit.
+  claim if succeeds {
+    air never called or any finale.print_verdict(script) returned _ { was_aired(script) }
+  }
+
+  // Each line is aired under the name of the writer who gave it, after all of the earlier ones.
+  claim before air(script, line) {
+    was_aired(script) and has_moved(script.whose_turn(), :reveal(line))
+  }
+
+  // The rival answers the plot that was shown, and still knows the verdict on its own last line.
+  claim before Rival.respond(rival, plot) {
+    was_aired(Script { rank, opener, plot }) and has_in_mind(rival, plot[..max(plot.size - 1, 0)])
+  }
+
   var script = Script { rank, opener }, rival = Rival.new(rank, seed)
   loop {
+    invariant was_aired(script) and script.opener == opener and script.rank == rank
+    invariant has_in_mind(
+      rival,
+      if script.whose_turn() is :player {
+        script.plot
+      } else {
+        script.plot[..max(script.plot.size - 1, 0)]
+      },
+    )
+
     move = match script.whose_turn() {
       :computer => rival.respond(script.plot)
       :player => ask(script) else {
@@ -24,10 +73,7 @@ pub fn play(rank: Rank, opener: Writer, seed: Int) -> Writer? {
     }
 
     match move {
-      :reveal(line) => {
-        script.plot.push(line)
-        Console.print(script.credit(script.plot.size - 1))
-      }
+      :reveal(line) => air(edit script, line)
       :challenge => {
         Console.print(match script.whose_turn() {
           :player => "\nYou slam the script down. \"Show me how that makes sense!\""
@@ -38,6 +84,15 @@ pub fn play(rank: Rank, opener: Writer, seed: Int) -> Writer? {
       }
     }
   }
+}
+
+// Adds a line to the plot, and shows it.
+fn air(edit script: Script, line: Revelation) {
+  claim script.plot == old script.plot + [line]
+  claim Console.print.calls.map(call => call.args.t) == [script.credit(old script.plot.size)]
+
+  script.plot.push(line)
+  Console.print(script.credit(script.plot.size - 1))
 }
 
 fn walk_out(script: Script) {
