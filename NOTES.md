@@ -41,3 +41,4 @@ SPEC.md is a short brief. These readings of it shape the game, and the owner may
   cases within cases in one sentence.
 - Where the plot leaves an age open, the tree stays near to a fixed age for that face.
 - Quitting, or the end of input, ends the season with no winner and exit code 0.
+- Input that can't be read ends it in the same way, but with a message and exit code 1.

@@ -37,10 +37,9 @@ pub fn play(rank: Rank, opener: Writer, seed: Int) -> Writer? {
     was_aired(script) and script.opener == opener and has_moved(script.whose_turn(), :challenge)
   }
 
-  // An episode that has a line ends with a verdict on all of its lines, even after a quit.
-  claim if succeeds {
-    air never called or any finale.print_verdict(script) returned _ { was_aired(script) }
-  }
+  // An episode that has a line ends with a verdict on all of its lines, even after a quit or a
+  // failure to read.
+  claim air never called or any finale.print_verdict(script) returned _ { was_aired(script) }
 
   // Each line is aired under the name of the writer who gave it, after all of the earlier ones.
   claim before air(script, line) {
@@ -66,10 +65,7 @@ pub fn play(rank: Rank, opener: Writer, seed: Int) -> Writer? {
 
     move = match script.whose_turn() {
       :computer => rival.respond(script.plot)
-      :player => ask(script) else {
-        walk_out(script)
-        return none
-      }
+      :player => try ask_or_walk_out(script)
     }
 
     match move {
@@ -93,6 +89,17 @@ fn air(edit script: Script, line: Revelation) {
 
   script.plot.push(line)
   Console.print(script.credit(script.plot.size - 1))
+}
+
+// However the player leaves, they see the verdict first.
+fn ask_or_walk_out(script: Script) -> Move? {
+  move = ask(script) catch e {
+    walk_out(script)
+    fail e
+  }
+
+  if move is none { walk_out(script) }
+  move
 }
 
 fn walk_out(script: Script) {

@@ -21,3 +21,10 @@ grep -q 'This family tree fits every line' out
 # A line of a megabyte is refused like any other.
 { head -c 1000000 /dev/zero | tr '\0' x; echo; echo quit; } | "$PROGRAM" > out
 grep -q 'not a line we can shoot' out
+
+# Input that can't be read is an error, but the episode still ends with its verdict.
+status=0
+"$PROGRAM" --seed 1 < . > out 2> errors || status=$?
+[ "$status" -eq 1 ]
+grep -q 'standard input' errors
+grep -q 'This family tree fits every line' out
