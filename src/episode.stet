@@ -109,6 +109,18 @@ fn walk_out(script: Script) {
 
 // Asks until the player makes a move. Returns none if they quit, or the input ends.
 fn ask(script: Script) -> Move? {
+  // A turn is only spent on a line that was read, and is new, or on a challenge to a plot.
+  claim if succeeds and result is some(:reveal(line)) {
+    last reading.read returned heard and heard == line and line.find_in(script.plot) is none
+  }
+
+  claim if succeeds and result is some(:challenge) { not script.plot.is_empty() }
+
+  // No new line that can be read is passed over.
+  claim every reading.read(_) returned line {
+    line.find_in(script.plot) is not none or (succeeds and result == :reveal(line))
+  }
+
   loop {
     Console.print(
       if script.plot.is_empty() { "Your opening line?" } else { "Your line, or challenge?" }

@@ -26,6 +26,48 @@ test "a reversed wording keeps the faces the right way round" {
   expect heard("Rex's daughter-in-law is Celeste") == "Rex is Celeste's father-in-law"
 }
 
+// What "Blair is Victor's …" says, with the noun for a woman, for a man and for either.
+const nouns: List<(Str, Str, Str, Str)> = [
+  ("mother", "father", "parent", "Blair is Victor's mother"),
+  ("daughter", "son", "child", "Victor is Blair's father"),
+  ("grandmother", "grandfather", "grandparent", "Blair is Victor's grandmother"),
+  ("granddaughter", "grandson", "grandchild", "Victor is Blair's grandfather"),
+  ("stepmother", "stepfather", "stepparent", "Blair is Victor's stepmother"),
+  ("stepdaughter", "stepson", "stepchild", "Victor is Blair's stepfather"),
+  ("mother-in-law", "father-in-law", "parent-in-law", "Blair is Victor's mother-in-law"),
+  ("daughter-in-law", "son-in-law", "child-in-law", "Victor is Blair's father-in-law"),
+  ("sister", "brother", "sibling", "Blair is Victor's sister"),
+  ("twin sister", "twin brother", "twin", "Blair is Victor's twin"),
+  ("wife", "husband", "spouse", "Blair is married to Victor"),
+]
+
+test "every noun keeps its meaning in every word order, and fits only its own sex" {
+  for (woman, man, either, meaning) in nouns {
+    for form in ["X is Victor's N", "X is the N of Victor", "Victor's N is X", "X N v"] {
+      about_her = form.replace("X", "Blair")
+      about_him = form.replace("X", "Rex")
+      expect heard(about_her.replace("N", woman)) == meaning
+      expect heard(about_her.replace("N", either)) == meaning
+      expect read(about_him.replace("N", man)) == read(about_him.replace("N", either))
+      expect read(about_her.replace("N", man)) fails :wrong_sex(:blair, _)
+      expect read(about_him.replace("N", woman)) fails :wrong_sex(:rex, _)
+    }
+  }
+}
+
+test "a word that changes a line's meaning is never overlooked, wherever it's put" {
+  for line in revelation.all().filter(line => line.sentence().starts_with("Rex")) {
+    words = line.sentence().words().map(word => "{word} ")
+    for extra in ["not", "never", "no", "half", "great", "almost", "Celeste", "20"] {
+      for at in 0..=words.size {
+        changed = words[..at].join("") + "{extra} " + words[at..].join("")
+        taken = read(changed) catch _ { continue }
+        expect taken != line
+      }
+    }
+  }
+}
+
 test "the other wordings" {
   expect heard("Rex is Victor's evil twin brother") == "Rex is Victor's twin"
   expect heard("Blair and Rex are secretly married") == "Blair is married to Rex"
