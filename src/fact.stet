@@ -1,6 +1,6 @@
 // The simple facts that revelations break down into, and the rules that lead from facts to more.
 // Each rule is proved to hold in every lawful tree, so no chain of them can reach a false verdict.
-import ./cast { Face, generation, oldest, youngest }
+import ./cast { Age, Face, generation, oldest, youngest }
 import ./tree { Tree, descends, descent_is_transitive, lawful, related }
 
 pub table Tie | is_mutual: Bool {
@@ -15,11 +15,16 @@ pub table Tie | is_mutual: Bool {
   twin        | true
 }
 
+// The rules only add to a number that's within a lifetime, since a larger one has already doomed
+// the plot. So there are only so many facts, and a search for them comes to an end.
+pub type Gap = Int where 0 <= it <= 2 * oldest
+pub type Floor = Int where 0 <= it <= 3 * oldest
+
 pub type Fact =
   | tie(Face, Tie, Face)
-  | gap(Face, Face, Int)  // The first face is at least this many years older than the second.
-  | at_least(Face, Int)
-  | at_most(Face, Int)
+  | gap(Face, Face, Gap)  // The first face is at least this many years older than the second.
+  | at_least(Face, Floor)
+  | at_most(Face, Age)
   | absurd
 
 pub spec fn holds(tree: Tree, fact: Fact) -> Bool {
@@ -46,6 +51,7 @@ pub spec fn all_hold(tree: Tree, facts: [Fact]) -> Bool {
 
 // Returns what follows from one fact alone.
 pub fn implied_by(fact: Fact) -> List<Fact> {
+  claim never panics
   claim every tree: Tree {
     if lawful(tree) and holds(tree, fact) { all_hold(tree, result) }
   }
@@ -67,6 +73,7 @@ pub fn implied_by(fact: Fact) -> List<Fact> {
 
 // Returns what follows from two facts together. The order matters, so callers try both.
 pub fn combine(first: Fact, second: Fact) -> Fact? {
+  claim never panics
   claim every tree: Tree {
     if lawful(tree) and holds(tree, first) and holds(tree, second) and result is some(fact) {
       holds(tree, fact)
@@ -75,9 +82,13 @@ pub fn combine(first: Fact, second: Fact) -> Fact? {
 
   match (first, second) {
     (:tie(a, one, b), :tie(c, other, d)) => combine_ties(a, one, b, c, other, d)
-    (:gap(a, b, m), :gap(c, d, n)) if b == c and a != d => :gap(a, d, m + n)
+    (:gap(a, b, m), :gap(c, d, n)) if b == c and a != d => if max(m, n) <= oldest {
+      :gap(a, d, m + n)
+    } else {
+      none
+    }
     (:gap(_, b, m), :gap(c, _, n)) if b == c and m + n > 0 => :absurd
-    (:gap(a, b, years), :at_least(c, age)) if b == c => :at_least(a, age + years)
+    (:gap(a, b, years), :at_least(c, age)) if b == c and age <= oldest => :at_least(a, age + years)
     (:at_least(a, low), :at_most(b, high)) if a == b and low > high => :absurd
     else => none
   }
