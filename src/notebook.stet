@@ -1,20 +1,48 @@
 // The solver's working: the facts so far, and all that the rules make of them.
 import ./cast { Age, Face, Sex, oldest, youngest }
 import ./fact { Fact, Tie, combine, implied_by }
+import ./premises
 import ./refutation { Deduction, Ground }
+import ./revelation { Revelation }
 import ./tree { Person, Tree }
 
 // The entries are a queue, so short arguments are found before long ones. Those before `studied`
 // have been combined with each other.
-pub type Notebook { entries: List<Frozen<Deduction>>, studied: Size }
+pub type Notebook {
+  entries: List<Frozen<Deduction>> = [],
+  studied: Size = 0,
+  pub readonly plot: ProofOnly<List<Revelation>>,
+  pub readonly supposed: ProofOnly<List<Fact>> = proof_only([]),
+}
+  // Every entry has a good argument.
+  claim every entry in @entries { entry.follows(@plot, @supposed) }
 
-pub fn Notebook.new() -> Notebook { Notebook { entries: [], studied: 0 } }
+// Starts with what the lines say outright.
+pub fn Notebook.new(plot: [Revelation]) -> Notebook {
+  claim result.plot == plot and result.supposed.is_empty()
+
+  var notes = Notebook { plot: proof_only(plot) }
+  for line in plot {
+    for fact in premises.outright(line) { notes.note(fact, :stated(line)) }
+  }
+
+  notes
+}
+
+pub fn Notebook.suppose(edit self, facts: [Fact]) {
+  claim @plot == old @plot and @supposed == old @supposed + facts
+
+  @supposed = proof_only(@supposed + facts)
+  for fact in facts { @note(fact, :supposed) }
+}
 
 pub fn Notebook.knows(self, fact: Fact) -> Bool {
   fact.is_trivial() or @entries.any(entry => entry.fact.covers(fact))
 }
 
-pub fn Notebook.note(edit self, fact: Fact, take ground: Ground) {
+fn Notebook.note(edit self, fact: Fact, take ground: Ground) {
+  proved require Deduction { fact, ground }.follows(@plot, @supposed)
+
   if not @knows(fact) { @entries.push(Frozen.of(Deduction { fact, ground })) }
 }
 
@@ -23,6 +51,8 @@ pub fn Notebook.is_finished(self) -> Bool { @studied == @entries.size }
 // Notes what follows from the next entry. Returns the contradiction, if that leads to one.
 pub fn Notebook.study_next(edit self) -> Frozen<Deduction>? {
   require not @is_finished()
+  claim @plot == old @plot and @supposed == old @supposed
+  claim if result is some(found) { found.fact is :absurd and found.follows(@plot, @supposed) }
 
   entry = @entries[@studied]
   first_new = @entries.size

@@ -19,11 +19,77 @@ pub type Refutation =
   // One refutation for each of the line's castings, in their order.
   | whoever_links(Revelation, List<Refutation>)
 
+// Whether each step is one that the rules allow.
+pub spec fn Deduction.keeps_rules(self) -> Bool {
+  match @ground {
+    :stated(line) => premises.outright(line).has(@fact)
+    :supposed => true
+    :implied(from) => from.keeps_rules() and implied_by(from.fact).has(@fact)
+    :combined(first, second) =>
+      first.keeps_rules() and second.keeps_rules() and combine(first.fact, second.fact) == @fact
+  }
+}
+
+pub spec fn Refutation.keeps_rules(self) -> Bool {
+  match self {
+    :absurd(deduction) => deduction.fact is :absurd and deduction.keeps_rules()
+    :whoever_links(line, cases) => 0 < cases.size == premises.castings(line).size
+      and every case in cases { case.keeps_rules() }
+  }
+}
+
+// Something that an argument takes for granted.
+pub type Given = line(Revelation) | supposition(Fact)
+
+pub spec fn Deduction.needs(self, given: Given) -> Bool {
+  match @ground {
+    :stated(line) => given == :line(line)
+    :supposed => given == :supposition(@fact)
+    :implied(from) => from.needs(given)
+    :combined(first, second) => first.needs(given) or second.needs(given)
+  }
+}
+
+// An argument by cases doesn't need the facts that each case's casting provides.
+pub spec fn Refutation.needs(self, given: Given) -> Bool {
+  match self {
+    :absurd(deduction) => deduction.needs(given)
+    :whoever_links(line, cases) => given == :line(line)
+      or any index, case in cases { case.needs(given) and not is_cast(given, line, index) }
+  }
+}
+
+pub spec fn is_cast(given: Given, line: Revelation, index: Int) -> Bool {
+  premises.castings(line).get(index) is some(casting) and given.is_among([], casting.facts)
+}
+
+pub spec fn Given.is_among(self, plot: [Revelation], supposed: [Fact]) -> Bool {
+  match self {
+    :line(line) => plot.has(line)
+    :supposition(fact) => supposed.has(fact)
+  }
+}
+
+pub spec fn Deduction.follows(self, plot: [Revelation], supposed: [Fact]) -> Bool {
+  @keeps_rules() and every given: Given {
+    if @needs(given) { given.is_among(plot, supposed) }
+  }
+}
+
+pub spec fn Refutation.follows(self, plot: [Revelation], supposed: [Fact]) -> Bool {
+  @keeps_rules() and every given: Given {
+    if @needs(given) { given.is_among(plot, supposed) }
+  }
+}
+
 fn Deduction.is_sound(self, plot: [Revelation], supposed: [Fact]) -> Bool {
+  claim if @follows(plot, supposed) { result }
   claim every tree: Tree {
     if result and tree.fits(plot) and all_hold(tree, supposed) { holds(tree, @fact) }
   }
 
+  prove if @ground is :stated(line) { @needs(:line(line)) }
+  prove if @ground is :supposed { @needs(:supposition(@fact)) }
   match @ground {
     :stated(line) => plot.has(line) and premises.outright(line).has(@fact)
     :supposed => supposed.has(@fact)
@@ -35,6 +101,7 @@ fn Deduction.is_sound(self, plot: [Revelation], supposed: [Fact]) -> Bool {
 }
 
 fn Refutation.rules_out(self, plot: [Revelation], supposed: [Fact]) -> Bool {
+  claim if @follows(plot, supposed) { result }
   claim every tree: Tree {
     if result { not (tree.fits(plot) and all_hold(tree, supposed)) }
   }
@@ -43,6 +110,7 @@ fn Refutation.rules_out(self, plot: [Revelation], supposed: [Fact]) -> Bool {
     :absurd(deduction) => deduction.fact is :absurd and deduction.is_sound(plot, supposed)
     :whoever_links(line, cases) => {
       castings = premises.castings(line)
+      prove @needs(:line(line))
       if not plot.has(line) or castings.is_empty() or cases.size != castings.size { return false }
       for index, casting in castings {
         invariant every tree: Tree {
@@ -51,6 +119,7 @@ fn Refutation.rules_out(self, plot: [Revelation], supposed: [Fact]) -> Bool {
           }
         }
 
+        prove if @follows(plot, supposed) { cases[index].follows(plot, supposed + casting.facts) }
         if not cases[index].rules_out(plot, supposed + casting.facts) { return false }
       }
 
@@ -65,32 +134,36 @@ pub fn Refutation.refutes(self, plot: [Revelation]) -> Bool {
     every tree: Tree { not tree.fits(plot) }
   }
 
+  // It never turns down a good argument.
+  claim if @follows(plot, []) { result }
+
   @rules_out(plot, [])
 }
 
 // Whether the argument uses this line.
-pub fn Refutation.cites(self, line: Revelation) -> Bool {
-  match self {
-    :absurd(deduction) =>
-      deduction.rests_on(leaf => leaf.ground is :stated(cited) and cited == line)
-    :whoever_links(split, cases) => split == line or cases.any(case => case.cites(line))
-  }
-}
+pub fn Refutation.cites(self, line: Revelation) -> Bool { @rests_on(:line(line)) }
 
 // Whether the argument rests on any of these facts being supposed.
 pub fn Refutation.supposes_any(self, facts: [Fact]) -> Bool {
+  facts.any(fact => @rests_on(:supposition(fact)))
+}
+
+fn Refutation.rests_on(self, given: Given) -> Bool {
+  claim if @needs(given) { result }
+
   match self {
-    :absurd(deduction) =>
-      deduction.rests_on(leaf => leaf.ground is :supposed and facts.has(leaf.fact))
-    :whoever_links(_, cases) => cases.any(case => case.supposes_any(facts))
+    :absurd(deduction) => deduction.rests_on(given)
+    :whoever_links(split, cases) => given == :line(split) or cases.any(case => case.rests_on(given))
   }
 }
 
-// Whether any stated or supposed fact behind this one passes the test.
-fn Deduction.rests_on(self, is_wanted: fn(Deduction) -> Bool) -> Bool {
+fn Deduction.rests_on(self, given: Given) -> Bool {
+  claim result == @needs(given)
+
   match @ground {
-    :stated(_) | :supposed => is_wanted(self)
-    :implied(from) => from.rests_on(is_wanted)
-    :combined(first, second) => first.rests_on(is_wanted) or second.rests_on(is_wanted)
+    :stated(line) => given == :line(line)
+    :supposed => given == :supposition(@fact)
+    :implied(from) => from.rests_on(given)
+    :combined(first, second) => first.rests_on(given) or second.rests_on(given)
   }
 }

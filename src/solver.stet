@@ -21,16 +21,19 @@ fn Effort.spend(edit self) -> Bool {
 
 // Returns none if the effort runs out first.
 pub fn solve(plot: [Revelation], allowed: Effort) -> Answer? {
-  newest_first = plot.reversed()  // The last line is the likeliest to be at fault.
-  var notes = Notebook.new(), effort = allowed
-  for line in newest_first {
-    for fact in premises.outright(line) { notes.note(fact, :stated(line)) }
-  }
+  claim if result is some(:refuted(argument)) { argument.follows(plot, []) }
+  claim if allowed is :unlimited { result is not none }
 
-  search(newest_first, notes, edit effort)
+  newest_first = plot.reversed()  // The last line is the likeliest to be at fault.
+  var effort = allowed
+  search(newest_first, Notebook.new(newest_first), edit effort)
 }
 
 fn search(plot: [Revelation], take notes: Notebook, edit effort: Effort) -> Answer? {
+  proved require notes.plot == plot
+  claim if result is some(:refuted(argument)) { argument.follows(plot, notes.supposed) }
+  claim if (old effort) is :unlimited { effort is :unlimited and result is not none }
+
   while not notes.is_finished() {
     if not effort.spend() { return none }
     if notes.study_next() is some(contradiction) { return :refuted(:absurd(contradiction)) }
@@ -38,9 +41,15 @@ fn search(plot: [Revelation], take notes: Notebook, edit effort: Effort) -> Answ
 
   line = plot.first_where(line => lacks_link(line, notes)) else return :found(notes.tree())
   var cases = List<Refutation>()
-  for casting in premises.castings(line) {
+  castings = premises.castings(line)
+  for index, casting in castings {
+    invariant cases.size == index
+    invariant every done in 0..index {
+      cases[done].follows(plot, notes.supposed + castings[done].facts)
+    }
+
     var trial = notes
-    for fact in casting.facts { trial.note(fact, :supposed) }
+    trial.suppose(casting.facts)
     answer = try search(plot, trial, edit effort)
 
     // If the argument didn't need this casting, the trouble is elsewhere, and no other will help.
