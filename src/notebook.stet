@@ -1,6 +1,8 @@
 // The solver's working: the facts so far, and all that the rules make of them.
-import ./cast { Age, Face, Sex, oldest, youngest }
+import ./ages
+import ./cast { Age, Face, Sex }
 import ./fact { Fact, Tie, combine, implied_by }
+import ./knowledge { has_combined, is_settled, is_studied, knows, knows_all, still_knows }
 import ./premises
 import ./refutation { Deduction, Ground }
 import ./revelation { Revelation }
@@ -16,10 +18,22 @@ pub type Notebook {
 }
   // Every entry has a good argument.
   claim every entry in @entries { entry.follows(@plot, @supposed) }
+  // No rule has been left untried on the entries that have been studied.
+  claim @studied <= @entries.size and is_studied(@entries.map(entry => entry.fact), @studied)
+
+pub spec fn Notebook.facts(self) -> [Fact] { @entries.map(entry => entry.fact) }
+
+pub spec fn Notebook.remembers(self, earlier: Notebook) -> Bool {
+  every fact: Fact {
+    if knows(earlier.facts(), fact) { knows(@facts(), fact) }
+  }
+}
 
 // Starts with what the lines say outright.
 pub fn Notebook.new(plot: [Revelation]) -> Notebook {
   claim result.plot == plot and result.supposed.is_empty()
+  claim every line in plot { knows_all(result.facts(), premises.outright(line)) }
+  claim not knows(result.facts(), :absurd)
 
   var notes = Notebook { plot: proof_only(plot) }
   for line in plot {
@@ -31,19 +45,34 @@ pub fn Notebook.new(plot: [Revelation]) -> Notebook {
 
 pub fn Notebook.suppose(edit self, facts: [Fact]) {
   claim @plot == old @plot and @supposed == old @supposed + facts
+  claim knows_all(@facts(), facts) and @remembers(old self)
+  claim if knows(@facts(), :absurd) { knows((old self).facts(), :absurd) or facts.has(:absurd) }
 
   @supposed = proof_only(@supposed + facts)
   for fact in facts { @note(fact, :supposed) }
 }
 
 pub fn Notebook.knows(self, fact: Fact) -> Bool {
+  claim result == knows(@facts(), fact)
+
   fact.is_trivial() or @entries.any(entry => entry.fact.covers(fact))
 }
 
 fn Notebook.note(edit self, fact: Fact, take ground: Ground) {
   proved require Deduction { fact, ground }.follows(@plot, @supposed)
+  claim @plot == old @plot and @supposed == old @supposed and @studied == old @studied
+  claim (old @entries).is_prefix_of(@entries)
+  claim @facts()
+    == if knows((old self).facts(), fact) {
+      (old self).facts()
+    } else {
+      (old self).facts() + [fact]
+    }
+
+  claim knows(@facts(), fact) and @remembers(old self)
 
   if not @knows(fact) { @entries.push(Frozen.of(Deduction { fact, ground })) }
+  proof still_knows((old self).facts(), @entries.map(entry => entry.fact), @studied)
 }
 
 pub fn Notebook.is_finished(self) -> Bool { @studied == @entries.size }
@@ -53,11 +82,19 @@ pub fn Notebook.study_next(edit self) -> Frozen<Deduction>? {
   require not @is_finished()
   claim @plot == old @plot and @supposed == old @supposed
   claim if result is some(found) { found.fact is :absurd and found.follows(@plot, @supposed) }
+  claim if result is none and knows(@facts(), :absurd) { knows((old self).facts(), :absurd) }
+  claim @remembers(old self)
 
   entry = @entries[@studied]
   first_new = @entries.size
   for fact in implied_by(entry.fact) { @note(fact, :implied(entry)) }
   for index in 0..@studied {
+    invariant (old @entries).is_prefix_of(@entries) and @studied == old @studied
+    invariant knows_all(@facts(), implied_by(entry.fact))
+    invariant every done in (old self).facts()[..index] {
+      has_combined(@facts(), entry.fact, done) and has_combined(@facts(), done, entry.fact)
+    }
+
     if combine(entry.fact, @entries[index].fact) is some(fact) {
       @note(fact, :combined(entry, @entries[index]))
     }
@@ -74,7 +111,11 @@ pub fn Notebook.study_next(edit self) -> Frozen<Deduction>? {
 // Returns the tree that has just the ties that are known. That obeys the laws if the notebook is
 // finished and has no contradiction.
 pub fn Notebook.tree(self) -> Tree {
-  ages = @ages()
+  proved require @is_finished() and not knows(@facts(), :absurd)
+
+  facts = @entries.map(entry => entry.fact)
+  prove is_settled(facts)
+  years = ages.choose(facts)
   var tree = Tree.of_strangers()
   for index, face in Face.all {
     if Face.all[..index].first_where(other => @knows(:tie(other, :same, face))) is some(lead) {
@@ -82,7 +123,7 @@ pub fn Notebook.tree(self) -> Tree {
     }
 
     tree.people[index] = Person {
-      age: Age(ages[index]),
+      age: Age(years[index]),
       mother: @parent_of(face, :woman),
       father: @parent_of(face, :man),
       spouse: Face.all.first_where(other => @knows(:tie(face, :married, other))),
@@ -94,24 +135,4 @@ pub fn Notebook.tree(self) -> Tree {
 
 fn Notebook.parent_of(self, child: Face, sex: Sex) -> Face? {
   Face.all.first_where(parent => parent.sex == sex and @knows(:tie(parent, :parent, child)))
-}
-
-// Starts each face as near to its looks as it can be, and then ages those who have to be older.
-// One pass does for each bound, since the notebook has already added up every chain of gaps.
-fn Notebook.ages(self) -> List<Int> {
-  var floors = List.filled(Face.all.size, youngest), caps = List.filled(Face.all.size, oldest)
-  var gaps = List<(Int, Int, Int)>()
-  for entry in @entries {
-    match entry.fact {
-      :at_least(face, age) => floors[Int(face)] = max(floors[Int(face)], age)
-      :at_most(face, age) => caps[Int(face)] = min(caps[Int(face)], age)
-      :gap(elder, junior, years) => gaps.push((Int(elder), Int(junior), years))
-      :tie(_, _, _) | :absurd => {}
-    }
-  }
-
-  for (elder, junior, years) in gaps { caps[junior] = min(caps[junior], caps[elder] - years) }
-  var ages = Face.all.map(face => Int(face.looks).clamp(floors[Int(face)], caps[Int(face)]))
-  for (elder, junior, years) in gaps { ages[elder] = max(ages[elder], ages[junior] + years) }
-  ages
 }

@@ -1,5 +1,6 @@
 // Searches for a family tree, or else for an argument that there is none. Nothing here is proved:
 // verdict.stet checks each answer.
+import ./knowledge { knows }
 import ./notebook { Notebook }
 import ./premises
 import ./refutation { Refutation }
@@ -30,7 +31,7 @@ pub fn solve(plot: [Revelation], allowed: Effort) -> Answer? {
 }
 
 fn search(plot: [Revelation], take notes: Notebook, edit effort: Effort) -> Answer? {
-  proved require notes.plot == plot
+  proved require notes.plot == plot and not knows(notes.facts(), :absurd)
   claim if result is some(:refuted(argument)) { argument.follows(plot, notes.supposed) }
   claim if (old effort) is :unlimited { effort is :unlimited and result is not none }
 

@@ -1,0 +1,58 @@
+// What a list of facts tells us, once the rules have nothing to add to it.
+import ./fact { Fact, Tie, combine, implied_by }
+
+pub spec fn knows(facts: [Fact], fact: Fact) -> Bool {
+  fact.is_trivial() or any noted in facts { noted.covers(fact) }
+}
+
+pub spec fn knows_all(facts: [Fact], wanted: [Fact]) -> Bool {
+  every fact in wanted { knows(facts, fact) }
+}
+
+pub spec fn has_combined(facts: [Fact], first: Fact, second: Fact) -> Bool {
+  if combine(first, second) is some(fact) { knows(facts, fact) }
+}
+
+// Whether all that follows from the first `count` facts is known.
+pub spec fn is_studied(facts: [Fact], count: Int) -> Bool {
+  count <= facts.size and every later in 0..count {
+    knows_all(facts, implied_by(facts[later])) and every earlier in 0..later {
+      has_combined(facts, facts[later], facts[earlier])
+        and has_combined(facts, facts[earlier], facts[later])
+    }
+  }
+}
+
+// Whether the rules lead to nothing new, and haven't led to a contradiction.
+pub spec fn is_settled(facts: [Fact]) -> Bool {
+  opaque
+
+  not facts.has(:absurd)
+    and (every fact in facts { knows_all(facts, implied_by(fact)) })
+    and every first in facts {
+      every second in facts { first == second or has_combined(facts, first, second) }
+    }
+}
+
+pub proof fn from_one(facts: [Fact], fact: Fact) {
+  require is_settled(facts)
+  claim not knows(facts, :absurd)
+  claim if facts.has(fact) { knows_all(facts, implied_by(fact)) }
+}
+
+pub proof fn from_two(facts: [Fact], first: Fact, second: Fact) {
+  require is_settled(facts)
+  claim not knows(facts, :absurd)
+  claim if facts.has(first) and facts.has(second) and first != second {
+    has_combined(facts, first, second)
+  }
+}
+
+pub proof fn still_knows(facts: [Fact], more: [Fact], count: Int) {
+  require facts.is_prefix_of(more), is_studied(facts, count)
+  claim every fact: Fact {
+    if knows(facts, fact) { knows(more, fact) }
+  }
+
+  claim is_studied(more, count)
+}
