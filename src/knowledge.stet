@@ -1,8 +1,19 @@
 // What a list of facts tells us, once the rules have nothing to add to it.
+import ./cast { Face }
 import ./fact { Fact, Tie, combine, implied_by }
 
 pub spec fn knows(facts: [Fact], fact: Fact) -> Bool {
   fact.is_trivial() or any noted in facts { noted.covers(fact) }
+}
+
+pub fn is_known(facts: [Fact], fact: Fact) -> Bool {
+  claim result == knows(facts, fact)
+
+  fact.is_trivial() or facts.any(noted => noted.covers(fact))
+}
+
+pub spec fn tied(facts: [Fact], a: Face, tie: Tie, b: Face) -> Bool {
+  knows(facts, :tie(a, tie, b))
 }
 
 pub spec fn knows_all(facts: [Fact], wanted: [Fact]) -> Bool {

@@ -1,6 +1,6 @@
 // The solver's working: the facts so far, and all that the rules make of them.
-import ./ages
-import ./cast { Age, Face, Sex }
+import ./assembly
+import ./completeness { mirrors }
 import ./fact { Fact, Tie, combine, implied_by }
 import ./knowledge { has_combined, is_settled, is_studied, knows, knows_all, still_knows }
 import ./premises
@@ -108,31 +108,9 @@ pub fn Notebook.study_next(edit self) -> Frozen<Deduction>? {
   @entries[first_new..].first_where(new => new.fact is :absurd)
 }
 
-// Returns the tree that has just the ties that are known. That obeys the laws if the notebook is
-// finished and has no contradiction.
 pub fn Notebook.tree(self) -> Tree {
   proved require @is_finished() and not knows(@facts(), :absurd)
+  claim mirrors(result, @facts())
 
-  facts = @entries.map(entry => entry.fact)
-  prove is_settled(facts)
-  years = ages.choose(facts)
-  var tree = Tree.of_strangers()
-  for index, face in Face.all {
-    if Face.all[..index].first_where(other => @knows(:tie(other, :same, face))) is some(lead) {
-      tree.leads[index] = lead
-    }
-
-    tree.people[index] = Person {
-      age: Age(years[index]),
-      mother: @parent_of(face, :woman),
-      father: @parent_of(face, :man),
-      spouse: Face.all.first_where(other => @knows(:tie(face, :married, other))),
-    }
-  }
-
-  tree
-}
-
-fn Notebook.parent_of(self, child: Face, sex: Sex) -> Face? {
-  Face.all.first_where(parent => parent.sex == sex and @knows(:tie(parent, :parent, child)))
+  assembly.tree_of(@entries.map(entry => entry.fact))
 }

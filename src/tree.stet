@@ -116,7 +116,7 @@ fn Tree.is_lawful(self) -> Bool {
   true
 }
 
-fn Tree.has_lawful_parents(self, child: Face) -> Bool {
+pub fn Tree.has_lawful_parents(self, child: Face) -> Bool {
   if @person(child).mother is some(mother) and mother.sex != :woman { return false }
   if @person(child).father is some(father) and father.sex != :man { return false }
   true
