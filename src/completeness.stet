@@ -2,8 +2,10 @@
 // contradiction, the tree that has just the known ties is lawful, and bears the facts out.
 import ./cast { Face, oldest }
 import ./fact { Fact, Tie, holds }
-import ./knowledge { from_one, from_two, is_settled, tied }
-import ./tree { Tree }
+import ./knowledge { from_one, from_two, is_settled, knows, knows_all, tied }
+import ./premises { castings, facts_through, needs_link, outright }
+import ./revelation { Revelation }
+import ./tree { Tree, descends, lawful, lawful_pair, related }
 
 // Whether the tree has just the known identities, parents and marriages, and ages that fit.
 pub spec fn mirrors(tree: Tree, facts: [Fact]) -> Bool {
@@ -13,6 +15,172 @@ pub spec fn mirrors(tree: Tree, facts: [Fact]) -> Bool {
     and (every a: Face, b: Face { tree.is_married(a, b) == tied(facts, a, :married, b) })
     and (every face: Face { tree.has_lawful_parents(face) })
     and every fact in facts { fact is :tie(_, _, _) | :absurd or holds(tree, fact) }
+}
+
+// Whether the line needs no link, or the facts have one for it.
+pub spec fn has_link(facts: [Fact], line: Revelation) -> Bool {
+  castings(line).is_empty() or any casting in castings(line) { knows_all(facts, casting.facts) }
+}
+
+// The tree fits the plot, once the facts include what each line says, and a link for it.
+pub proof fn mirror_fits(tree: Tree, facts: [Fact], plot: [Revelation]) {
+  require mirrors(tree, facts)
+  require every line in plot { knows_all(facts, outright(line)) and has_link(facts, line) }
+  claim tree.fits(plot)
+
+  prove every a: Face, b: Face { lawful_pair(tree, a, b) } by { pair_is_lawful(tree, facts, a, b) }
+  prove every line in plot { tree.satisfies(line) } by { line_holds(tree, facts, line) }
+}
+
+proof fn pair_is_lawful(tree: Tree, facts: [Fact], a: Face, b: Face) {
+  require mirrors(tree, facts)
+  claim lawful_pair(tree, a, b)
+
+  identity_is_an_equivalence(facts, a, b, b)
+  from_one(facts, :tie(a, :parent, b))
+  from_one(facts, :tie(a, :ancestor, b))
+  from_one(facts, :tie(a, :married, b))
+  strangers_stay_unrelated(tree, facts, a, b)
+  prove every child: Face {
+    if tree.is_parent(a, child) and tree.is_parent(b, child) and a.sex != b.sex {
+      tied(facts, a, :unrelated, b)
+    }
+  } by {
+    from_two(facts, :tie(a, :parent, child), :tie(b, :parent, child))
+  }
+}
+
+proof fn line_holds(tree: Tree, facts: [Fact], line: Revelation) {
+  require mirrors(tree, facts), knows_all(facts, outright(line)), has_link(facts, line)
+  claim tree.satisfies(line)
+
+  prove every fact: Fact {
+    if knows(facts, fact) { bears_out(tree, fact) }
+  } by {
+    fact_is_borne_out(tree, facts, fact)
+  }
+
+  facts_make_the_line(tree, line)
+}
+
+// As much of a fact's meaning as a line depends on. A line's link supplies the rest.
+spec fn bears_out(tree: Tree, fact: Fact) -> Bool {
+  match fact {
+    :tie(_, :ancestor | :related, _) => true
+    :tie(a, :twin, b) => are_alike(tree, a, b)
+    else => holds(tree, fact)
+  }
+}
+
+spec fn are_alike(tree: Tree, a: Face, b: Face) -> Bool {
+  tree.age(a) == tree.age(b)
+    and every parent: Face { tree.is_parent(parent, a) == tree.is_parent(parent, b) }
+}
+
+proof fn fact_is_borne_out(tree: Tree, facts: [Fact], fact: Fact) {
+  require mirrors(tree, facts), knows(facts, fact)
+  claim bears_out(tree, fact)
+
+  from_one(facts, fact)
+  if fact is :tie(a, _, b) {
+    denials_hold(tree, facts, a, b)
+    strangers_stay_unrelated(tree, facts, a, b)
+    twins_are_alike(tree, facts, a, b)
+  }
+}
+
+// Breaking a line down into facts loses none of its meaning.
+proof fn facts_make_the_line(tree: Tree, line: Revelation) {
+  require every fact in outright(line) { bears_out(tree, fact) }
+  require not needs_link(line) or any link: Face { is_link(tree, line, link) }
+  claim tree.satisfies(line)
+
+  prove if outright(line).get(0) is some(fact) { bears_out(tree, fact) }
+  prove if outright(line).get(1) is some(fact) { bears_out(tree, fact) }
+}
+
+spec fn is_link(tree: Tree, line: Revelation, link: Face) -> Bool {
+  facts_through(line, link) is some(facts)
+    and bears_out(tree, facts[0])
+    and bears_out(tree, facts[facts.size - 1])
+}
+
+proof fn denials_hold(tree: Tree, facts: [Fact], a: Face, b: Face) {
+  require mirrors(tree, facts)
+  claim if tied(facts, a, :apart, b) { not tree.is_same(a, b) }
+  claim if tied(facts, a, :not_parent, b) { not tree.is_parent(a, b) }
+
+  pair_is_lawful(tree, facts, a, b)
+  from_one(facts, :tie(a, :apart, b))
+  from_two(facts, :tie(a, :same, b), :tie(a, :apart, b))
+  from_two(facts, :tie(a, :parent, b), :tie(a, :not_parent, b))
+}
+
+proof fn twins_are_alike(tree: Tree, facts: [Fact], a: Face, b: Face) {
+  require mirrors(tree, facts)
+  claim if tied(facts, a, :twin, b) { are_alike(tree, a, b) }
+
+  if not tied(facts, a, :twin, b) { return }
+  from_one(facts, :tie(a, :twin, b))
+  from_one(facts, :tie(b, :twin, a))
+  prove every parent: Face { tree.is_parent(parent, a) == tree.is_parent(parent, b) } by {
+    from_two(facts, :tie(parent, :parent, a), :tie(a, :twin, b))
+    from_two(facts, :tie(parent, :parent, b), :tie(b, :twin, a))
+  }
+}
+
+proof fn strangers_stay_unrelated(tree: Tree, facts: [Fact], a: Face, b: Face) {
+  require mirrors(tree, facts)
+  claim if tied(facts, a, :unrelated, b) { not related(tree, a, b) }
+
+  from_one(facts, :tie(a, :unrelated, b))
+  from_two(facts, :tie(a, :same, b), :tie(a, :unrelated, b))
+  from_two(facts, :tie(a, :related, b), :tie(a, :unrelated, b))
+  prove every elder: Face {
+    if descends(tree, a, elder) and descends(tree, b, elder) {
+      tied(facts, a, :same, b) or tied(facts, a, :related, b)
+    }
+  } by {
+    descent_is_known(tree, facts, a, elder)
+    descent_is_known(tree, facts, b, elder)
+    kinship_is_known(facts, elder, a, b)
+  }
+}
+
+spec fn is_forebear(facts: [Fact], elder: Face, face: Face) -> Bool {
+  tied(facts, elder, :same, face) or tied(facts, elder, :ancestor, face)
+}
+
+proof fn kinship_is_known(facts: [Fact], elder: Face, a: Face, b: Face) {
+  require is_settled(facts), is_forebear(facts, elder, a), is_forebear(facts, elder, b)
+  claim tied(facts, a, :same, b) or tied(facts, a, :related, b)
+
+  identity_is_an_equivalence(facts, elder, a, b)
+  new_face(facts, elder, a, :ancestor, b)
+  new_face(facts, elder, b, :ancestor, a)
+  from_one(facts, :tie(a, :ancestor, b))
+  from_one(facts, :tie(b, :ancestor, a))
+  from_one(facts, :tie(b, :related, a))
+  from_two(facts, :tie(elder, :ancestor, a), :tie(elder, :ancestor, b))
+}
+
+proof fn descent_is_known(tree: Tree, facts: [Fact], face: Face, elder: Face) {
+  require mirrors(tree, facts), descends(tree, face, elder)
+  claim is_forebear(facts, elder, face)
+  decreases oldest - tree.age(face)
+
+  prove every parent: Face {
+    if tree.is_parent(parent, face)
+        and tree.age(parent) > tree.age(face)
+        and descends(tree, parent, elder) {
+      tied(facts, elder, :ancestor, face)
+    }
+  } by {
+    descent_is_known(tree, facts, parent, elder)
+    from_one(facts, :tie(parent, :parent, face))
+    ties_follow_the_person(facts, elder, parent, :ancestor, face, face)
+    from_two(facts, :tie(elder, :ancestor, parent), :tie(parent, :ancestor, face))
+  }
 }
 
 pub proof fn identity_is_an_equivalence(facts: [Fact], a: Face, b: Face, c: Face) {

@@ -58,6 +58,9 @@ pub fn castings(line: Revelation) -> List<Casting> {
     }
   }
 
+  claim result.is_empty() == not needs_link(line)
+  claim every casting in result { facts_through(line, casting.link) == casting.facts }
+
   var found = List<Casting>()
   for index, link in Face.all {
     invariant every done in Face.all[..index] {
@@ -82,7 +85,7 @@ pub fn castings(line: Revelation) -> List<Casting> {
   found
 }
 
-spec fn needs_link(line: Revelation) -> Bool {
+pub spec fn needs_link(line: Revelation) -> Bool {
   line is :back_from_the_dead(_)
     | :bond(_, :grandparent | :sibling | :twin | :parent_in_law | :step_parent, _)
 }
@@ -122,7 +125,7 @@ proof fn some_face_is_the_link(tree: Tree, line: Revelation) {
 }
 
 // Returns none if the line needs no link, or this face plainly can't be it.
-fn facts_through(line: Revelation, link: Face) -> List<Fact>? {
+pub fn facts_through(line: Revelation, link: Face) -> List<Fact>? {
   match line {
     :bond(a, _, b) if link == a or link == b => none
     :bond(a, :grandparent, b) => [:tie(a, :parent, link), :tie(link, :parent, b)]

@@ -1,6 +1,7 @@
 // Searches for a family tree, or else for an argument that there is none. Nothing here is proved:
 // verdict.stet checks each answer.
-import ./knowledge { knows }
+import ./completeness { has_link, mirror_fits }
+import ./knowledge { knows, knows_all }
 import ./notebook { Notebook }
 import ./premises
 import ./refutation { Refutation }
@@ -22,6 +23,7 @@ fn Effort.spend(edit self) -> Bool {
 
 // Returns none if the effort runs out first.
 pub fn solve(plot: [Revelation], allowed: Effort) -> Answer? {
+  claim if result is some(:found(tree)) { tree.fits(plot) }
   claim if result is some(:refuted(argument)) { argument.follows(plot, []) }
   claim if allowed is :unlimited { result is not none }
 
@@ -32,6 +34,8 @@ pub fn solve(plot: [Revelation], allowed: Effort) -> Answer? {
 
 fn search(plot: [Revelation], take notes: Notebook, edit effort: Effort) -> Answer? {
   proved require notes.plot == plot and not knows(notes.facts(), :absurd)
+  proved require every line in plot { knows_all(notes.facts(), premises.outright(line)) }
+  claim if result is some(:found(tree)) { tree.fits(plot) }
   claim if result is some(:refuted(argument)) { argument.follows(plot, notes.supposed) }
   claim if (old effort) is :unlimited { effort is :unlimited and result is not none }
 
@@ -40,7 +44,12 @@ fn search(plot: [Revelation], take notes: Notebook, edit effort: Effort) -> Answ
     if notes.study_next() is some(contradiction) { return :refuted(:absurd(contradiction)) }
   }
 
-  line = plot.first_where(line => lacks_link(line, notes)) else return :found(notes.tree())
+  line = plot.first_where(line => lacks_link(line, notes)) else {
+    tree = notes.tree()
+    proof mirror_fits(tree, notes.facts(), plot)
+    return :found(tree)
+  }
+
   var cases = List<Refutation>()
   castings = premises.castings(line)
   for index, casting in castings {
@@ -63,6 +72,8 @@ fn search(plot: [Revelation], take notes: Notebook, edit effort: Effort) -> Answ
 }
 
 fn lacks_link(line: Revelation, notes: Notebook) -> Bool {
+  claim result == not has_link(notes.facts(), line)
+
   castings = premises.castings(line)
   not castings.is_empty()
     and not castings.any(casting => casting.facts.all(fact => notes.knows(fact)))
