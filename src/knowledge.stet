@@ -67,3 +67,33 @@ pub proof fn still_knows(facts: [Fact], more: [Fact], count: Int) {
 
   claim is_studied(more, count)
 }
+
+pub spec fn has_no_repeat(facts: [Fact]) -> Bool {
+  every later in 0..facts.size {
+    every earlier in 0..later { facts[earlier] != facts[later] }
+  }
+}
+
+pub const most_facts = 20_000
+
+// Gives each fact a number of its own, below `most_facts`.
+spec fn serial(fact: Fact) -> Int {
+  match fact {
+    :absurd => 0
+    :tie(a, tie, b) => 1 + Int(a) + 6 * Int(b) + 36 * Int(tie)
+    :at_most(face, age) => 1000 + Int(face) + 6 * age
+    :at_least(face, age) => 2000 + Int(face) + 6 * age
+    :gap(a, b, years) => 5000 + Int(a) + 6 * Int(b) + 36 * years
+  }
+}
+
+pub proof fn facts_run_out(facts: [Fact]) {
+  require has_no_repeat(facts)
+  claim facts.size <= most_facts
+
+  prove every a: Fact, b: Fact {
+    if serial(a) == serial(b) { a == b }
+  }
+
+  pigeonhole_in_range(facts, fact => serial(fact), 0, most_facts)
+}

@@ -2,7 +2,10 @@
 import ./assembly
 import ./completeness { mirrors }
 import ./fact { Fact, Tie, combine, implied_by }
-import ./knowledge { has_combined, is_settled, is_studied, knows, knows_all, still_knows }
+import ./knowledge {
+  facts_run_out, has_no_repeat, most_facts, has_combined, is_settled, is_studied, knows, knows_all,
+  still_knows,
+}
 import ./premises
 import ./refutation { Deduction, Ground }
 import ./revelation { Revelation }
@@ -20,6 +23,7 @@ pub type Notebook {
   claim every entry in @entries { entry.follows(@plot, @supposed) }
   // No rule has been left untried on the entries that have been studied.
   claim @studied <= @entries.size and is_studied(@entries.map(entry => entry.fact), @studied)
+  claim has_no_repeat(@entries.map(entry => entry.fact))
 
 pub spec fn Notebook.facts(self) -> [Fact] { @entries.map(entry => entry.fact) }
 
@@ -28,6 +32,8 @@ pub spec fn Notebook.remembers(self, earlier: Notebook) -> Bool {
     if knows(earlier.facts(), fact) { knows(@facts(), fact) }
   }
 }
+
+pub spec fn Notebook.steps_left(self) -> Int { most_facts - @studied }
 
 // Starts with what the lines say outright.
 pub fn Notebook.new(plot: [Revelation]) -> Notebook {
@@ -84,7 +90,9 @@ pub fn Notebook.study_next(edit self) -> Frozen<Deduction>? {
   claim if result is some(found) { found.fact is :absurd and found.follows(@plot, @supposed) }
   claim if result is none and knows(@facts(), :absurd) { knows((old self).facts(), :absurd) }
   claim @remembers(old self)
+  claim 0 <= @steps_left() < (old self).steps_left()
 
+  proof facts_run_out(@facts())
   entry = @entries[@studied]
   first_new = @entries.size
   for fact in implied_by(entry.fact) { @note(fact, :implied(entry)) }

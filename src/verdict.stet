@@ -21,6 +21,11 @@ pub spec fn is_right(verdict: Verdict, plot: [Revelation]) -> Bool {
 pub fn judge_within(plot: [Revelation], effort: Effort) -> Verdict? {
   claim if result is some(verdict) { is_right(verdict, plot) }
 
+  // The solver always stops, and its answer always passes its check.
+  claim terminates
+  claim never panics except ["deep recursion"]
+  claim if effort is :unlimited { result is not none }
+
   match try solver.solve(plot, effort) {
     :found(tree) => {
       if not tree.fits(plot) { panic("the solver's tree doesn't fit the plot") }
@@ -38,6 +43,8 @@ pub fn judge_within(plot: [Revelation], effort: Effort) -> Verdict? {
 // Decides the plot, however long that takes. A clash has no line that it could do without.
 pub fn judge(plot: [Revelation]) -> Verdict {
   claim is_right(result, plot)
+  claim terminates
+  claim never panics except ["deep recursion"]
 
   // A plot that some tree fits is never called impossible.
   claim every tree: Tree {
