@@ -4,7 +4,7 @@ import ./explanation
 import ./layout { lay_out, shows }
 import ./revelation { Revelation }
 import ./script { Script, Writer }
-import ./tree { Tree, lawful }
+import ./tree { Tree, is_impossible, lawful }
 import ./verdict { Clash, Verdict, is_right, judge }
 
 const why_heading = "Here's why:"
@@ -81,8 +81,17 @@ pub fn print_verdict(script: Script) -> Verdict {
 // If the plot is impossible, this returns a clash that ends with the line where it first broke.
 fn judge_in_order(plot: [Revelation]) -> Verdict {
   claim is_right(result, plot)
+  claim if result is :impossible(clash) {
+    every size in 1..=plot.size {
+      if is_impossible(plot[..size]) {
+        every line in clash.lines { plot[..size].has(line) }
+      }
+    }
+  }
 
   for size in 1..plot.size {
+    invariant every shorter in 1..size { not is_impossible(plot[..shorter]) }
+
     verdict = judge(plot[..size])
     if verdict is :impossible(_) { return verdict }
   }

@@ -2,7 +2,7 @@
 import ./refutation { Refutation }
 import ./revelation { Revelation }
 import ./solver { Effort }
-import ./tree { Tree }
+import ./tree { Tree, lawful }
 
 // Lines that can't all be true, in the order in which they were said, and why not.
 pub data Clash { lines: List<Revelation>, argument: Refutation }
@@ -40,7 +40,14 @@ pub fn judge_within(plot: [Revelation], effort: Effort) -> Verdict? {
   }
 }
 
-// Decides the plot, however long that takes. A clash has no line that it could do without.
+// Whether some tree fits all of the other lines.
+spec fn is_needed(lines: [Revelation], needed: Revelation) -> Bool {
+  any tree: Tree {
+    lawful(tree) and every line in lines { line == needed or tree.satisfies(line) }
+  }
+}
+
+// Decides the plot, however long that takes.
 pub fn judge(plot: [Revelation]) -> Verdict {
   claim is_right(result, plot)
   claim terminates
@@ -51,8 +58,20 @@ pub fn judge(plot: [Revelation]) -> Verdict {
     if tree.fits(plot) { result is :possible(_) }
   }
 
+  // A clash has no line that it could do without.
+  claim if result is :impossible(clash) {
+    every line in clash.lines { is_needed(clash.lines, line) }
+  }
+
   var verdict = judge_fully(plot)
-  for spare in plot {
+  for index, spare in plot {
+    invariant is_right(verdict, plot)
+    invariant if verdict is :impossible(clash) {
+      every done in plot[..index] {
+        if clash.lines.has(done) { is_needed(clash.lines, done) }
+      }
+    }
+
     if verdict is :impossible(clash) and clash.lines.has(spare) {
       without = judge_fully(clash.lines.filter(line => line != spare))
       if without is :impossible(_) { verdict = without }
