@@ -29,6 +29,9 @@ spec fn has_moved(writer: Writer, move: Move) -> Bool {
 
 // Returns the winner, or none if the player walks out.
 pub fn play(rank: Rank, opener: Writer, seed: Int) -> Writer? {
+  // Nothing stops the game halfway. That the reader has a number for each # is only tested.
+  claim never panics except ["deep recursion", reading.about_one]
+
   // An episode is only ever won by a challenge, which prints a tree or the clashing lines.
   claim if succeeds and result is some(winner) { finale.settle(_) returned winner }
 

@@ -8,6 +8,9 @@ import ./revelation { Revelation }
 // Returns the argument as sentences, with each case of it indented. Cases within cases can run to
 // hundreds of lines, so those are only summed up.
 pub fn explain(argument: Refutation) -> List<Text> {
+  proved require argument.keeps_rules()
+  claim never panics except ["deep recursion"]
+
   :whoever_links(line, cases) = argument else return explain_case(argument)
   var sentences: List<Text> = ["{line.sentence()}, so someone is {open_role(line)}."]
   for index, casting in premises.castings(line) {

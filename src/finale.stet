@@ -107,6 +107,7 @@ fn print_tree(tree: Tree) {
 }
 
 fn print_clash(script: Script, clash: Clash) {
+  proved require clash.argument.keeps_rules()
   claim shows_clash(screen(), script, clash)
 
   Console.print("Plot hole! No family tree fits this:")

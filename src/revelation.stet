@@ -60,13 +60,28 @@ fn Revelation.turned_round(self) -> Revelation {
 
 // Returns every revelation that a writer may make. None of them names a face twice.
 pub fn all() -> List<Revelation> {
+  claim every face: Face, age: Age { result.has(:aged(face, age)) }
+
+  Face.all.flat_map(face => all_about(face))
+}
+
+fn all_about(a: Face) -> List<Revelation> {
+  claim every age: Age { result.has(:aged(a, age)) }
+
   var lines = List<Revelation>()
-  for a in Face.all {
-    lines.push(:back_from_the_dead(a))
-    for age in youngest..=oldest { lines.push(:aged(a, age)) }
-    for b in Face.all.filter(b => b != a) {
-      for bond in Bond.all { lines.push(:bond(a, bond, b)) }
+  lines.push(:back_from_the_dead(a))
+  for age in youngest..=oldest {
+    invariant every done: Age {
+      if done < age { lines.has(:aged(a, done)) }
     }
+
+    lines.push(:aged(a, age))
+  }
+
+  for b in Face.all.filter(b => b != a) {
+    invariant every age: Age { lines.has(:aged(a, age)) }
+
+    lines.append(Bond.all.map(bond => Revelation.bond(a, bond, b)))
   }
 
   lines

@@ -67,6 +67,9 @@ fn ends_bluntly(plot: [Revelation]) -> Bool {
 
 // Answers the player's last line, or opens the episode if there is none.
 pub fn Rival.respond(edit self, plot: [Revelation]) -> Move {
+  // It has to be the rival that wrote the line before the player's.
+  proved require has_in_mind(self, plot[..max(plot.size - 1, 0)])
+
   // The computer never challenges a plot that it has found consistent.
   claim if result is :challenge { not finds_consistent(old self, plot) }
 
@@ -102,7 +105,16 @@ fn plant_chance(plot: [Revelation]) -> F64 { min(0.15 + 0.03 * F64(plot.size), 0
 const twist_chance = 0.6
 
 fn Rival.write(edit self, plot: [Revelation]) -> Revelation {
+  proved require not is_impossible(plot[..max(plot.size - 1, 0)])
+  claim never panics except ["deep recursion"]
+  claim result.find_in(plot) is none and has_in_mind(self, plot + [result])
+
   pitches = writing.pitch(plot, edit @rng)
+  prove if pitches.is_empty() {
+    plot.has(:aged(:rex, 20)) and plot.has(:aged(:rex, 21)) and plot.has(:aged(:rex, 22))
+  }
+
+  prove if pitches.is_empty() { is_impossible(plot[..plot.size - 1]) }
   wanted = match judge(plot) {
     :possible(_) if @rng.chance(plant_chance(plot)) => writing.plant(plot, pitches, @rank.subtlety)
     :possible(tree) if @rng.chance(twist_chance) => writing.twist(plot, tree, pitches)

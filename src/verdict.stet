@@ -13,6 +13,7 @@ pub spec fn is_right(verdict: Verdict, plot: [Revelation]) -> Bool {
   match verdict {
     :possible(tree) => tree.fits(plot)
     :impossible(clash) => (every line in clash.lines { plot.has(line) })
+      and clash.argument.follows(clash.lines, [])
       and every tree: Tree { not tree.fits(clash.lines) }
   }
 }

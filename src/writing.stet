@@ -1,5 +1,6 @@
 // How the computer comes up with its own lines, honest or not.
 import random { Rng }
+import ./cast { Age }
 import ./revelation { Revelation }
 import ./tree { Tree, is_impossible }
 import ./verdict { Clash, judge, judge_within }
@@ -11,9 +12,18 @@ const patience = 80
 // lines and plants both come from here, so that the kind of a line gives little away.
 pub fn pitch(plot: [Revelation], edit rng: Rng) -> List<Revelation> {
   claim every line in result { line.find_in(plot) is none }
+  claim if result.is_empty() {
+    every age: Age { plot.has(:aged(:rex, age)) }
+  }
 
   var ranked = List<(F64, Revelation)>()
-  for line in revelation.all() {
+  lines = revelation.all()
+  for index, line in lines {
+    invariant every entry in ranked { entry.1.find_in(plot) is none }
+    invariant if ranked.is_empty() {
+      every done in lines[..index] { done.find_in(plot) is not none }
+    }
+
     if line.find_in(plot) is none {
       ranked.push((-(1.0 - rng.float()).ln() / appeal(line), line))
     }
