@@ -152,9 +152,6 @@ fn raised(wanted: Years, facts: [Fact]) -> Years {
 proof fn floor_is_under_cap(facts: [Fact], face: Face, floor: Int, cap: Int) {
   require is_settled(facts), is_floor(facts, face, floor), is_cap(facts, face, cap)
   claim floor <= cap
-
-  from_one(facts, :at_least(face, Floor(floor)))
-  from_two(facts, :at_least(face, Floor(floor)), :at_most(face, Age(cap)))
 }
 
 proof fn gap_lifts_floor(facts: [Fact], elder: Face, junior: Face, years: Gap, floor: Int) {
@@ -163,7 +160,4 @@ proof fn gap_lifts_floor(facts: [Fact], elder: Face, junior: Face, years: Gap, f
   claim floor + years <= youngest or any fact in facts {
     fact is :at_least(face, age) and face == elder and age >= floor + years
   }
-
-  from_one(facts, :gap(elder, junior, years))
-  from_two(facts, :gap(elder, junior, years), :at_least(junior, Floor(floor)))
 }

@@ -102,14 +102,10 @@ proof fn one_lead_each(facts: [Fact], a: Face, b: Face) {
 
   identity_is_an_equivalence(facts, lead_of(facts, a), a, b)
   identity_is_an_equivalence(facts, lead_of(facts, b), b, a)
-  identity_is_an_equivalence(facts, a, b, a)
 }
 
 proof fn one_age_each(facts: [Fact], years: ages.Years, a: Face, b: Face) {
   require is_settled(facts), tied(facts, a, :same, b)
   require every fact in facts { ages.agrees(years, fact) }
   claim years[Int(a)] == years[Int(b)]
-
-  from_one(facts, :tie(a, :same, b))
-  from_one(facts, :tie(b, :same, a))
 }

@@ -81,7 +81,6 @@ proof fn fact_is_borne_out(tree: Tree, facts: [Fact], fact: Fact) {
   require mirrors(tree, facts), knows(facts, fact)
   claim bears_out(tree, fact)
 
-  from_one(facts, fact)
   if fact is :tie(a, _, b) {
     denials_hold(tree, facts, a, b)
     strangers_stay_unrelated(tree, facts, a, b)
@@ -142,7 +141,7 @@ proof fn strangers_stay_unrelated(tree: Tree, facts: [Fact], a: Face, b: Face) {
     }
   } by {
     descent_is_known(tree, facts, a, elder)
-    descent_is_known(tree, facts, b, elder)
+    descent_is_known(tree, facts, b, elder)  // Both lines of descent are needed.
     kinship_is_known(facts, elder, a, b)
   }
 }
@@ -155,12 +154,13 @@ proof fn kinship_is_known(facts: [Fact], elder: Face, a: Face, b: Face) {
   require is_settled(facts), is_forebear(facts, elder, a), is_forebear(facts, elder, b)
   claim tied(facts, a, :same, b) or tied(facts, a, :related, b)
 
-  identity_is_an_equivalence(facts, elder, a, b)
   new_face(facts, elder, a, :ancestor, b)
   new_face(facts, elder, b, :ancestor, a)
   from_one(facts, :tie(a, :ancestor, b))
   from_one(facts, :tie(b, :ancestor, a))
   from_one(facts, :tie(b, :related, a))
+
+  // If the elder is neither of them, they have an ancestor in common.
   from_two(facts, :tie(elder, :ancestor, a), :tie(elder, :ancestor, b))
 }
 
@@ -190,10 +190,6 @@ pub proof fn identity_is_an_equivalence(facts: [Fact], a: Face, b: Face, c: Face
       and tied(facts, b, :same, a)
       and tied(facts, a, :same, c) == tied(facts, b, :same, c)
   }
-
-  from_one(facts, :tie(a, :same, b))
-  from_two(facts, :tie(a, :same, b), :tie(a, :same, c))
-  from_two(facts, :tie(b, :same, a), :tie(b, :same, c))
 }
 
 // A tie between two faces is also known of their other faces.
@@ -210,8 +206,6 @@ pub proof fn ties_follow_the_person(
     tied(facts, a, tie, b) == tied(facts, new_a, tie, new_b)
   }
 
-  identity_is_an_equivalence(facts, a, new_a, a)
-  identity_is_an_equivalence(facts, b, new_b, b)
   new_face(facts, a, new_a, tie, b)
   new_face(facts, b, new_b, tie, new_a)
   new_face(facts, new_a, a, tie, new_b)
@@ -229,6 +223,8 @@ proof fn new_face(facts: [Fact], face: Face, new: Face, tie: Tie, other: Face) {
   }
 
   identity_is_an_equivalence(facts, face, new, face)
+
+  // The new face can stand on either side of the tie.
   from_two(facts, :tie(face, :same, new), :tie(face, tie, other))
   from_two(facts, :tie(face, :same, new), :tie(other, tie, face))
   if other == face {
@@ -249,9 +245,11 @@ pub proof fn relatives_are_unique(facts: [Fact], face: Face, relative: Face, oth
     tied(facts, relative, :same, other) == tied(facts, face, :married, other)
   }
 
-  identity_is_an_equivalence(facts, relative, other, other)
-  new_face(facts, relative, other, :parent, face)
   new_face(facts, relative, other, :married, face)
+
+  // Two parents of the same sex are one person.
   from_two(facts, :tie(relative, :parent, face), :tie(other, :parent, face))
+
+  // So are two spouses.
   from_two(facts, :tie(face, :married, relative), :tie(face, :married, other))
 }

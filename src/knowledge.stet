@@ -45,12 +45,14 @@ pub spec fn is_settled(facts: [Fact]) -> Bool {
     }
 }
 
+// What the rules make of one settled fact is known.
 pub proof fn from_one(facts: [Fact], fact: Fact) {
   require is_settled(facts)
   claim not knows(facts, :absurd)
   claim if facts.has(fact) { knows_all(facts, implied_by(fact)) }
 }
 
+// What the rules make of two settled facts is known.
 pub proof fn from_two(facts: [Fact], first: Fact, second: Fact) {
   require is_settled(facts)
   claim not knows(facts, :absurd)
@@ -59,6 +61,7 @@ pub proof fn from_two(facts: [Fact], first: Fact, second: Fact) {
   }
 }
 
+// Adding facts loses nothing.
 pub proof fn still_knows(facts: [Fact], more: [Fact], count: Int) {
   require facts.is_prefix_of(more), is_studied(facts, count)
   claim every fact: Fact {
@@ -90,10 +93,6 @@ spec fn serial(fact: Fact) -> Int {
 pub proof fn facts_run_out(facts: [Fact]) {
   require has_no_repeat(facts)
   claim facts.size <= most_facts
-
-  prove every a: Fact, b: Fact {
-    if serial(a) == serial(b) { a == b }
-  }
 
   pigeonhole_in_range(facts, fact => serial(fact), 0, most_facts)
 }

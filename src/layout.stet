@@ -59,9 +59,6 @@ pub fn lay_out(tree: Tree) -> List<Row> {
   var rows = List<Row>()
   founders = people(tree).filter(face => not Face.all.any(parent => tree.is_parent(parent, face)))
   for index, founder in founders {
-    invariant has_no_false_child(rows, tree)
-    invariant every upper in 0..rows.size { has_every_child(rows, tree, upper) }
-    invariant every row in rows { is_drawn(rows, tree, row.face) }
     invariant every done in founders[..index] { is_drawn(rows, tree, done) }
 
     spec earlier = rows

@@ -97,7 +97,6 @@ pub fn Notebook.study_next(edit self) -> Frozen<Deduction>? {
   first_new = @entries.size
   for fact in implied_by(entry.fact) { @note(fact, :implied(entry)) }
   for index in 0..@studied {
-    invariant (old @entries).is_prefix_of(@entries) and @studied == old @studied
     invariant knows_all(@facts(), implied_by(entry.fact))
     invariant every done in (old self).facts()[..index] {
       has_combined(@facts(), entry.fact, done) and has_combined(@facts(), done, entry.fact)

@@ -119,7 +119,6 @@ fn Refutation.rules_out(self, plot: [Revelation], supposed: [Fact]) -> Bool {
           }
         }
 
-        prove if @follows(plot, supposed) { cases[index].follows(plot, supposed + casting.facts) }
         if not cases[index].rules_out(plot, supposed + casting.facts) { return false }
       }
 

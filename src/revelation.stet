@@ -70,17 +70,9 @@ fn all_about(a: Face) -> List<Revelation> {
 
   var lines = List<Revelation>()
   lines.push(:back_from_the_dead(a))
-  for age in youngest..=oldest {
-    invariant every done: Age {
-      if done < age { lines.has(:aged(a, done)) }
-    }
-
-    lines.push(:aged(a, age))
-  }
+  for age in youngest..=oldest { lines.push(:aged(a, age)) }
 
   for b in Face.all.filter(b => b != a) {
-    invariant every age: Age { lines.has(:aged(a, age)) }
-
     lines.append(Bond.all.map(bond => Revelation.bond(a, bond, b)))
   }
 

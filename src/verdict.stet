@@ -34,7 +34,6 @@ pub fn judge_within(plot: [Revelation], effort: Effort) -> Verdict? {
     }
     :refuted(argument) => {
       lines = plot.filter(line => argument.cites(line))
-      prove argument.follows(lines, [])
       if not argument.refutes(lines) { panic("the solver's argument has a flaw") }
       :impossible(Clash { lines, argument })
     }
