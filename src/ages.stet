@@ -1,7 +1,7 @@
 // Chooses everyone's age, from the facts that the solver has worked out.
 import ./cast { Age, Face, cast_size, oldest, youngest }
 import ./fact { Fact, Floor, Gap }
-import ./knowledge { from_one, from_two, is_settled }
+import ./knowledge { from_two, is_settled }
 
 // A number of years for each face.
 pub type Years = [Int; cast_size]

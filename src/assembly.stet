@@ -3,9 +3,9 @@ import ./ages
 import ./cast { Age, Face, Sex }
 import ./fact { Fact }
 import ./completeness {
-  mirrors, identity_is_an_equivalence, ties_follow_the_person, relatives_are_unique,
+  identity_is_an_equivalence, mirrors, relatives_are_unique, ties_follow_the_person,
 }
-import ./knowledge { from_one, is_known, is_settled, tied }
+import ./knowledge { is_known, is_settled, tied }
 import ./tree { Person, Tree }
 
 // Returns the tree that has just the ties that are known.

@@ -1,15 +1,14 @@
 // The solver's working: the facts so far, and all that the rules make of them.
 import ./assembly
 import ./completeness { mirrors }
-import ./fact { Fact, Tie, combine, implied_by }
+import ./fact { Fact, combine, implied_by }
 import ./knowledge {
-  facts_run_out, has_no_repeat, most_facts, has_combined, is_settled, is_studied, knows, knows_all,
-  still_knows,
+  facts_run_out, has_combined, has_no_repeat, is_studied, knows, knows_all, most_facts, still_knows,
 }
 import ./premises
 import ./refutation { Deduction, Ground }
 import ./revelation { Revelation }
-import ./tree { Person, Tree }
+import ./tree { Tree }
 
 // The entries are a queue, so short arguments are found before long ones. Those before `studied`
 // have been combined with each other.
@@ -23,6 +22,7 @@ pub type Notebook {
   claim every entry in @entries { entry.follows(@plot, @supposed) }
   // No rule has been left untried on the entries that have been studied.
   claim @studied <= @entries.size and is_studied(@entries.map(entry => entry.fact), @studied)
+  // No fact is noted twice, which is why the study ends.
   claim has_no_repeat(@entries.map(entry => entry.fact))
 
 pub spec fn Notebook.facts(self) -> [Fact] { @entries.map(entry => entry.fact) }
@@ -115,6 +115,7 @@ pub fn Notebook.study_next(edit self) -> Frozen<Deduction>? {
   @entries[first_new..].first_where(new => new.fact is :absurd)
 }
 
+// Returns the tree that has just the ties that are known.
 pub fn Notebook.tree(self) -> Tree {
   proved require @is_finished() and not knows(@facts(), :absurd)
   claim mirrors(result, @facts())

@@ -22,6 +22,8 @@ pub fn Script.whose_turn(self) -> Writer { @author(@plot.size) }
 
 // Returns the line with its number and its author.
 pub fn Script.credit(self, position: Size) -> Text {
+  claim if position < @plot.size { result.ends_with(" {@plot[position].sentence()}.") }
+
   name = match @author(position) {
     :player => "You"
     :computer => @rank.title
