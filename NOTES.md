@@ -11,6 +11,7 @@ SPEC.md is a short brief. These readings of it shape the game, and the owner may
 - **What makes a family tree possible?** The brief gives two laws. We add one mother, one father and
   one spouse at most, ages from 18 to 99, parents at least 18 years older than their children, no
   marriage or child between blood relatives, and that a new face is of the same sex as the old one.
+- **Does Ctrl-C count as quitting, for rule 6?** We say no. It ends the game at once, with no verdict.
 
 ## Rules that must always hold
 1. My challenge fails only when a printed family tree satisfies every revelation.
@@ -36,7 +37,8 @@ SPEC.md is a short brief. These readings of it shape the game, and the owner may
   left, it never plants such a line, or one whose argument needs cases within cases.
 - When its check runs out of effort, the computer may challenge on a hunch, more often in a long plot.
 - If the computer finds out that it was fooled after it let a line pass, it writes on as if nothing
-  were wrong, and challenges at its next turn.
+  were wrong, with a line that clashes with no single other if there is one. It challenges at its next
+  turn.
 - The clash that's printed ends with the line where the plot first broke. Its explanation sums up
   cases within cases in one sentence.
 - Where the plot leaves an age open, the tree stays near to a fixed age for that face.

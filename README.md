@@ -41,27 +41,43 @@ The game starts by printing its rules and the wordings that it knows. Type a sen
 
 ## What you can rely on
 
-**Checked on every call.** The solver itself isn't proved. Each of its answers goes through a check,
-and the game would stop with a panic rather than use one that fails. It's proved that no verdict
-skips its check, and so:
-- A challenge fails only when a tree that obeys the laws and satisfies every revelation is printed.
-- A challenge succeeds only when clashing lines are printed, all of which were said, and no tree at
-  all satisfies them. The check of the solver's argument is proved for every possible tree.
+"Possible" means what src/tree.stet says: a tree of the six faces that obeys the laws.
 
 **Proved.**
+- A challenge fails only when a tree that obeys the laws and satisfies every revelation is printed.
+  The drawing has a row for every person, with their age and any spouse. Each child hangs below each
+  of their parents, and below nobody else. All of those rows are printed, in order.
+- A challenge succeeds only when the lines of a clash are printed, all of them and no others. They
+  were all said, and no tree at all satisfies them. None comes from after the plot first broke, and
+  the solver's clashes have no line to spare.
 - In a tree that fits a plot, nobody is their own ancestor, and two faces seen together are never one
   person.
+- The solver comes to an end on every plot, and unless its effort is limited, with a right answer.
+  Each answer is still checked as the game runs, and it's proved that the check never fails.
+- An episode is only ever won by settling a challenge, for the writer who made it, and on just the
+  lines that were shown. One that has a line ends with a tree or a clash for those lines, even if you
+  quit, or the input ends or can't be read.
 - The computer never challenges a plot if the tree that it has in mind fits, or if its limited check
-  finds one.
-- An episode is only ever won by settling a challenge.
+  finds one. It keeps the tree, or the clash, for its own last line until its next turn.
+- The computer always challenges if it has a clash in mind, if its check finds one, or if your line
+  clashes with a single earlier one.
+- A line that's refused doesn't cost your turn, and a new line that can be read is always taken.
+- An episode never panics, with two exceptions that are only tested: running out of stack, and one
+  index in the code that reads an age.
 
 **Only tested.**
-- That the solver always reaches an answer that passes its check, and that a clash has no spare line.
-- That the text on the screen is true to the tree or the clash, and that src/tree.stet gives each
-  revelation the meaning that the help does. test/referee.py plays 150 seasons, and checks each
-  printed tree with its own copy of the laws.
-- Reading your sentences, taking turns, keeping score, and the verdict that's printed when you quit.
-- How the computer chooses its lines, and that it keeps the tree for its own last line in mind.
+- That src/tree.stet has the laws and the meanings that the rules and the help give. test/referee.py
+  plays 260 seasons as a careless, an honest, a bluffing and a quitting player. It checks each printed
+  tree by its own copy of the laws, and each printed clash by trying every family tree that they allow
+  (test/brute_force.py).
+- The last step to the screen: the names in a row, the branches that lead to it, the "see above" rows,
+  the headings, and each line's wording, number and author. Tests read the text of random trees back.
+- The words that explain a clash. The argument behind them is proved.
+- That your sentence or command is taken to mean what you meant, that the turns alternate, and the
+  score.
+- How the computer chooses its lines, and that it answers in good time.
+
+Ctrl-C ends the game at once, with no verdict.
 
 ## The code
 
@@ -70,6 +86,8 @@ skips its check, and so:
 | cast, revelation, tree | The faces, what can be said about them, and what it means |
 | fact, premises, refutation | Proved rules of deduction, and the check of an argument |
 | notebook, solver, verdict | The search, and the gate that its answers pass through |
+| ages, assembly | Making a tree from the facts that the search has found |
+| knowledge, completeness | The proof that this tree always fits |
 | writing, rival | The computer's lines, and when it challenges |
-| reading, drawing, explanation, guide | Words in and out |
+| reading, layout, drawing, explanation, guide | Words in and out |
 | script, finale, episode, season, main | The game at the terminal |
