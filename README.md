@@ -61,7 +61,7 @@ The game starts by printing its rules and the wordings that it knows. Type a sen
   finds one. It keeps the tree, or the clash, for its own last line until its next turn.
 - The computer always challenges if it has a clash in mind, if its check finds one, or if your line
   clashes with a single earlier one.
-- A line that's refused doesn't cost your turn, and a new line that can be read is always taken.
+- A line that's refused never goes into the plot, and a new line that has been read is always taken.
 - An episode never panics, with two exceptions that are only tested: running out of stack, and one
   index in the code that reads an age.
 
@@ -73,8 +73,8 @@ The game starts by printing its rules and the wordings that it knows. Type a sen
 - The last step to the screen: the names in a row, the branches that lead to it, the "see above" rows,
   the headings, and each line's wording, number and author. Tests read the text of random trees back.
 - The words that explain a clash. The argument behind them is proved.
-- That your sentence or command is taken to mean what you meant, that the turns alternate, and the
-  score.
+- That your sentence or command is taken to mean what you meant, that you're asked again after a
+  refusal, that the turns alternate, and the score.
 - How the computer chooses its lines, and that it answers in good time.
 
 Ctrl-C ends the game at once, with no verdict.
