@@ -42,6 +42,12 @@ test "a line that isn't UTF-8 is refused" with scenarios {
   expect transcript([255, 254, 10]).contains("not a line we can shoot")
 }
 
+test "a ! before a line, for a challenge or a denial, doesn't put it in the plot" with scenarios {
+  output = transcript(each("! v father b\n", "!v father b\n"))
+  expect not output.contains("Victor is Blair's father")
+  expect output.contains("not a line we can shoot")
+}
+
 test "a line can't be said twice" with scenarios {
   output = transcript("r married b\nBlair is Rex's wife\nrecap\n")
   expect output.contains("That's a rerun of line 1.")
