@@ -68,6 +68,30 @@ test "a word that changes a line's meaning is never overlooked, wherever it's pu
   }
 }
 
+// Any other mark might be meant to deny the line, to doubt it or to challenge.
+fn expect_only_a_closing_mark_is_ignored(mark: Char) {
+  if mark.is_space() or mark is 'a'..='z' | 'A'..='Z' | '0'..='9' { return }
+  for line in ["Rex is Blair's father", "r married b", "Rex is 30", "r back"] {
+    for at in 0..=line.size {
+      marked = "{line[..at]}{mark}{line[at..]}"
+      if at == line.size and mark is '.' | '!' {
+        expect read(marked) == read(line)
+      } else {
+        expect read(marked) fails _
+        expect read("{line[..at]} {mark} {line[at..]}") fails _
+      }
+    }
+  }
+}
+
+test "no ASCII mark is overlooked, apart from a closing . or !" {
+  for byte in 0..128 { expect_only_a_closing_mark_is_ignored(Char(u8(byte))) }
+}
+
+test "no other mark is overlooked either" (mark: Char) {
+  expect_only_a_closing_mark_is_ignored(mark)
+}
+
 test "the other wordings" {
   expect heard("Rex is Victor's evil twin brother") == "Rex is Victor's twin"
   expect heard("Blair and Rex are secretly married") == "Blair is married to Rex"
