@@ -30,6 +30,7 @@ SPEC.md is a short brief. These readings of it shape the game, and the owner may
   is allowed, and so is one that's impossible by itself.
 - A line is refused if it names one face twice, gives an age outside 18 to 99, or calls a man a mother
   or the like.
+- A line may end with . or !, but one that starts with such a mark, as "!v father b" does, is refused.
 - "Rex is not Victor" is taken as "Rex was seen with Victor", which means the same. Parenthood and
   being related are the only other things that can be denied.
 - Any two faces may marry, whatever their sex. There's no divorce, and every line is true at once.

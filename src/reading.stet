@@ -42,7 +42,7 @@ fn outline(line: Str) -> Outline {
   var words = List<Text>(), faces = List<Face>(), numbers = List<Text>()
   plain =
     line.lower_ascii().replace("’", "'").replace("isn't", "is not").replace("aren't", "are not")
-  for word in plain.trim().trim_chars(ascii_set(".!")).words() {
+  for word in plain.trim_end().trim_end_chars(ascii_set(".!")).words() {
     name = word.trim_suffix("'s")
     if Face.all.first_where(face => name == face.name or name == face.name[..1]) is some(face) {
       faces.push(face)
