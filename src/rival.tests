@@ -76,8 +76,9 @@ test "the rival opens with a possible line" {
   expect rival.respond([]) is :reveal(line) and judge([line]) is :possible(_)
 }
 
-test "the rival still answers when every possible line has been said" {
-  var rng = random.new(each(0..3)), plot = List<Revelation>()
+// Returns a possible plot that any further line would break.
+fn exhausted_plot(seed: Int) -> List<Revelation> {
+  var rng = random.new(seed), plot = List<Revelation>()
   for line in writing.pitch([], edit rng) {
     if line.find_in(plot) is none
         and judge_within(plot + [line], :unlimited) is some(:possible(_)) {
@@ -85,6 +86,11 @@ test "the rival still answers when every possible line has been said" {
     }
   }
 
+  plot
+}
+
+test "the rival still answers when every possible line has been said" {
+  plot = exhausted_plot(each(0..3))
   expect plot.size > 50
   var rival = Rival.new(:showrunner, 0)
   rival.belief = judge(plot)
@@ -99,4 +105,16 @@ test "a rival that was fooled doesn't flatly contradict the line that fooled it"
     line = rival.write(plot)
     expect not writing.is_blunt(plot, line)
   }
+}
+
+test "a rival with no honest line left doesn't flatly contradict the plot, fooled or not" {
+  var plot = exhausted_plot(0)
+  if each(true, false) {
+    bluff = revelation.all()
+      .first_where(line => line.find_in(plot) is none and not writing.is_blunt(plot, line))
+    plot.push(bluff else panic("no bluff is left"))
+  }
+
+  var rival = Rival.new(:intern, each(0..3))
+  expect not writing.is_blunt(plot, rival.write(plot))
 }
