@@ -6,7 +6,7 @@ import ./revelation { Revelation }
 import ./solver { Effort }
 import ./tree { Tree, is_impossible }
 import ./verdict { Verdict, is_right, judge, judge_within }
-import ./writing
+import ./writing { clashes_with_one, is_left }
 
 // `diligence` is the solver's steps for each line of a plot that's being checked. `subtlety` is the
 // fewest lines in the clash of a planted contradiction.
@@ -51,6 +51,13 @@ spec fn finds_broken(rival: Rival, plot: [Revelation]) -> Bool {
     or judge_within(plot, rival.rank.effort(plot)) is some(:impossible(_))
 }
 
+// Whether the line clashes with no single earlier one, or else every line that's left does.
+spec fn keeps_straight_face(plot: [Revelation], line: Revelation) -> Bool {
+  not clashes_with_one(plot, line) or every other: Revelation {
+    if is_left(plot, other) { clashes_with_one(plot, other) }
+  }
+}
+
 fn Rival.opinion(self, plot: [Revelation]) -> Opinion {
   checked = judge_within(plot, @rank.effort(plot))
   match (checked, @belief) {
@@ -87,6 +94,9 @@ pub fn Rival.respond(edit self, plot: [Revelation]) -> Move {
   // It never repeats a line.
   claim if result is :reveal(line) { line.find_in(plot) is none }
 
+  // It never flatly contradicts the plot while it has anything else to say.
+  claim if result is :reveal(line) { keeps_straight_face(plot, line) }
+
   is_challenging = match @opinion(plot) {
     :consistent => false
     :broken => true
@@ -108,6 +118,7 @@ fn Rival.write(edit self, plot: [Revelation]) -> Revelation {
   proved require not is_impossible(plot[..max(plot.size - 1, 0)])
   claim never panics except ["deep recursion"]
   claim result.find_in(plot) is none and has_in_mind(self, plot + [result])
+  claim keeps_straight_face(plot, result)
 
   pitches = writing.pitch(plot, edit @rng)
   prove if pitches.is_empty() {

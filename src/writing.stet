@@ -8,10 +8,25 @@ import ./verdict { Clash, judge, judge_within }
 // How many ideas to try for a line of some special kind, before settling for a plain one.
 const patience = 80
 
+// Whether a writer could still say this line.
+pub spec fn is_left(plot: [Revelation], line: Revelation) -> Bool {
+  opaque
+
+  revelation.all().has(line) and line.find_in(plot) is none
+}
+
+pub spec fn clashes_with_one(plot: [Revelation], line: Revelation) -> Bool {
+  any earlier in plot { is_impossible([earlier, line]) }
+}
+
 // Returns every line that hasn't been said, in a random order that favors the dramatic ones. Honest
 // lines and plants both come from here, so that the kind of a line gives little away.
 pub fn pitch(plot: [Revelation], edit rng: Rng) -> List<Revelation> {
   claim every line in result { line.find_in(plot) is none }
+  claim every line: Revelation {
+    if is_left(plot, line) { result.has(line) }
+  }
+
   claim if result.is_empty() {
     every age: Age { plot.has(:aged(:rex, age)) }
   }
@@ -20,8 +35,8 @@ pub fn pitch(plot: [Revelation], edit rng: Rng) -> List<Revelation> {
   lines = revelation.all()
   for index, line in lines {
     invariant every entry in ranked { entry.1.find_in(plot) is none }
-    invariant if ranked.is_empty() {
-      every done in lines[..index] { done.find_in(plot) is not none }
+    invariant every done in lines[..index] {
+      done.find_in(plot) is not none or any entry in ranked { entry.1 == done }
     }
 
     if line.find_in(plot) is none {
@@ -46,11 +61,15 @@ fn appeal(line: Revelation) -> F64 {
 
 // Returns the first pitch that keeps the plot possible.
 pub fn honest(plot: [Revelation], pitches: [Revelation]) -> Revelation? {
+  claim if result is some(line) { not clashes_with_one(plot, line) }
+
   pitches.first_where(line => is_possible(plot + [line]))
 }
 
 // Returns an honest line that overturns the tree, and so is likely to look like a lie.
 pub fn twist(plot: [Revelation], tree: Tree, pitches: [Revelation]) -> Revelation? {
+  claim if result is some(line) { not clashes_with_one(plot, line) }
+
   honest(plot, pitches.first_items(patience).filter(line => not tree.satisfies(line)))
 }
 
@@ -58,7 +77,7 @@ pub fn twist(plot: [Revelation], tree: Tree, pitches: [Revelation]) -> Revelatio
 // with any one line, and the argument against it is simple enough for a person to find.
 pub fn plant(plot: [Revelation], pitches: [Revelation], subtlety: Size) -> Revelation? {
   claim if result is some(line) {
-    is_impossible(plot + [line]) and every earlier in plot { not is_impossible([earlier, line]) }
+    is_impossible(plot + [line]) and not clashes_with_one(plot, line)
   }
 
   pitches.first_items(patience).first_where(line => {
@@ -73,9 +92,7 @@ pub fn plant(plot: [Revelation], pitches: [Revelation], subtlety: Size) -> Revel
 // doesn't give the game away by clashing with it outright.
 pub fn cover_up(plot: [Revelation], pitches: [Revelation]) -> Revelation? {
   require not plot.is_empty()
-  claim if result is some(line) {
-    every earlier in plot { not is_impossible([earlier, line]) }
-  }
+  claim if result is some(line) { not clashes_with_one(plot, line) }
 
   pitches.first_where(
     line => is_possible(plot[..plot.size - 1] + [line]) and not is_blunt(plot, line)
