@@ -34,12 +34,11 @@ SPEC.md is a short brief. These readings of it shape the game, and the owner may
 - "Rex is not Victor" is taken as "Rex was seen with Victor", which means the same. Parenthood and
   being related are the only other things that can be denied.
 - Any two faces may marry, whatever their sex. There's no divorce, and every line is true at once.
-- The computer always catches a line that clashes with one earlier line. Until it has no honest line
-  left, it never plants such a line, or one whose argument needs cases within cases.
+- Until the computer has no honest line left, it never plants one whose argument needs cases within
+  cases.
 - When its check runs out of effort, the computer may challenge on a hunch, more often in a long plot.
 - If the computer finds out that it was fooled after it let a line pass, it writes on as if nothing
-  were wrong, with a line that clashes with no single other if there is one. It challenges at its next
-  turn.
+  were wrong, and challenges at its next turn.
 - The clash that's printed ends with the line where the plot first broke. Its explanation sums up
   cases within cases in one sentence.
 - Where the plot leaves an age open, the tree stays near to a fixed age for that face.

@@ -60,7 +60,7 @@ The game starts by printing its rules and the wordings that it knows. Type a sen
 - The computer never challenges a plot if the tree that it has in mind fits, or if its limited check
   finds one. It keeps the tree, or the clash, for its own last line until its next turn.
 - The computer always challenges if it has a clash in mind, if its check finds one, or if your line
-  clashes with a single earlier one.
+  clashes with a single earlier one. It never writes such a line itself while it has any other left.
 - A line that's refused never goes into the plot, and a new line that has been read is always taken.
 - An episode never panics, with two exceptions that are only tested: running out of stack, and one
   index in the code that reads an age.

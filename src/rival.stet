@@ -135,8 +135,7 @@ fn Rival.write(edit self, plot: [Revelation]) -> Revelation {
   }
 
   // At most one line before this was impossible, so nearly all of the ages are still unsaid.
-  line =
-    wanted else writing.honest(plot, pitches) else pitches.first() else panic("no line is left")
+  line = wanted else writing.safest(plot, pitches) else panic("no line is left")
   @belief = judge(plot + [line])
   line
 }

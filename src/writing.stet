@@ -66,6 +66,18 @@ pub fn honest(plot: [Revelation], pitches: [Revelation]) -> Revelation? {
   pitches.first_where(line => is_possible(plot + [line]))
 }
 
+// Returns an honest line, or else one that clashes with no single other, or else any.
+pub fn safest(plot: [Revelation], pitches: [Revelation]) -> Revelation? {
+  claim if result is some(line) { pitches.has(line) } else { pitches.is_empty() }
+  claim if result is some(line) and clashes_with_one(plot, line) {
+    every other in pitches { clashes_with_one(plot, other) }
+  }
+
+  honest(plot, pitches)
+    else pitches.first_where(line => not is_blunt(plot, line))
+    else pitches.first()
+}
+
 // Returns an honest line that overturns the tree, and so is likely to look like a lie.
 pub fn twist(plot: [Revelation], tree: Tree, pitches: [Revelation]) -> Revelation? {
   claim if result is some(line) { not clashes_with_one(plot, line) }
