@@ -35,6 +35,15 @@ spec fn credits(script: Script, lines: [Revelation], count: Int) -> [Text] {
     .map(position => script.credit(position))
 }
 
+// Whether the clash has no line to spare, and none from after the plot first broke.
+spec fn pinpoints(clash: Clash, plot: [Revelation]) -> Bool {
+  clash.is_minimal() and every size in 1..=plot.size {
+    if is_impossible(plot[..size]) {
+      every line in clash.lines { plot[..size].has(line) }
+    }
+  }
+}
+
 spec fn shows_verdict(rows: [Text], script: Script, verdict: Verdict) -> Bool {
   match verdict {
     :possible(tree) => shows_tree(rows, tree)
@@ -81,13 +90,7 @@ pub fn print_verdict(script: Script) -> Verdict {
 // If the plot is impossible, this returns a clash that ends with the line where it first broke.
 fn judge_in_order(plot: [Revelation]) -> Verdict {
   claim is_right(result, plot)
-  claim if result is :impossible(clash) {
-    every size in 1..=plot.size {
-      if is_impossible(plot[..size]) {
-        every line in clash.lines { plot[..size].has(line) }
-      }
-    }
-  }
+  claim if result is :impossible(clash) { pinpoints(clash, plot) }
 
   for size in 1..plot.size {
     invariant every shorter in 1..size { not is_impossible(plot[..shorter]) }
@@ -107,7 +110,7 @@ fn print_tree(tree: Tree) {
 }
 
 fn print_clash(script: Script, clash: Clash) {
-  proved require clash.argument.keeps_rules()
+  proved require clash.argument.keeps_rules() and pinpoints(clash, script.plot)
   claim shows_clash(screen(), script, clash)
 
   Console.print("Plot hole! No family tree fits this:")

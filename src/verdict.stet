@@ -47,6 +47,11 @@ spec fn is_needed(lines: [Revelation], needed: Revelation) -> Bool {
   }
 }
 
+// Whether the clash has no line that it could do without.
+pub spec fn Clash.is_minimal(self) -> Bool {
+  every line in @lines { is_needed(@lines, line) }
+}
+
 // Decides the plot, however long that takes.
 pub fn judge(plot: [Revelation]) -> Verdict {
   claim is_right(result, plot)
@@ -58,10 +63,7 @@ pub fn judge(plot: [Revelation]) -> Verdict {
     if tree.fits(plot) { result is :possible(_) }
   }
 
-  // A clash has no line that it could do without.
-  claim if result is :impossible(clash) {
-    every line in clash.lines { is_needed(clash.lines, line) }
-  }
+  claim if result is :impossible(clash) { clash.is_minimal() }
 
   var verdict = judge_fully(plot)
   for index, spare in plot {
