@@ -61,7 +61,8 @@ The game starts by printing its rules and the wordings that it knows. Type a sen
   finds one. It keeps the tree, or the clash, for its own last line until its next turn.
 - The computer always challenges if it has a clash in mind, if its check finds one, or if your line
   clashes with a single earlier one. It never writes such a line itself while it has any other left.
-- A line that's refused never goes into the plot, and a new line that has been read is always taken.
+- A line that's refused never goes into the plot, and a new line that has been read always does. A
+  challenge that has been made is always settled.
 - An episode never panics, with two exceptions that are only tested: running out of stack, and one
   index in the code that reads an age.
 

@@ -27,6 +27,14 @@ spec fn has_moved(writer: Writer, move: Move) -> Bool {
   }
 }
 
+// Whether a line has been aired, or a challenge settled.
+spec fn was_played(move: Move) -> Bool {
+  match move {
+    :reveal(line) => air(_, line) called
+    :challenge => finale.settle called
+  }
+}
+
 // Returns the winner, or none if the player walks out.
 pub fn play(rank: Rank, opener: Writer, seed: Int) -> Writer? {
   // Nothing stops the game halfway. That the reader has a number for each # is only tested.
@@ -34,6 +42,11 @@ pub fn play(rank: Rank, opener: Writer, seed: Int) -> Writer? {
 
   // An episode is only ever won by a challenge, which prints a tree or the clashing lines.
   claim if succeeds and result is some(winner) { finale.settle(_) returned winner }
+
+  // No move is passed over, and no win is lost.
+  claim after ask returned some(move) { was_played(move) }
+  claim after Rival.respond returned move { was_played(move) }
+  claim every finale.settle(_) returned winner { succeeds and result == winner }
 
   // A challenge is settled on the lines that were shown, and for the writer who made it.
   claim before finale.settle(script) {
