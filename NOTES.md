@@ -11,6 +11,8 @@ SPEC.md is a short brief. These readings of it shape the game, and the owner may
 - **What makes a family tree possible?** The brief gives two laws. We add one mother, one father and
   one spouse at most, ages from 18 to 99, parents at least 18 years older than their children, no
   marriage or child between blood relatives, and that a new face is of the same sex as the old one.
+- **Must a revelation add anything?** We say no. So a writer can stall at no risk with lines such as
+  "Rex was seen with Blair", which is true of any man and woman, and wait for the other to bluff.
 - **Does Ctrl-C count as quitting, for rule 6?** We say no. It ends the game at once, with no verdict.
 
 ## Rules that must always hold
@@ -26,16 +28,16 @@ SPEC.md is a short brief. These readings of it shape the game, and the owner may
 
 ## Other rules
 - The computer opens the first episode, and then the writers take turns to open.
-- A line can't be said twice in an episode, even turned round. One that merely follows from the plot
-  is allowed, and so is one that's impossible by itself.
+- A line can't be said twice in an episode, even turned round. One that's impossible by itself is
+  allowed.
 - A line is refused if it names one face twice, gives an age outside 18 to 99, or calls a man a mother
   or the like.
-- A line may end with . or !, but one that starts with such a mark, as "!v father b" does, is refused.
+- A line may end with . or !, but is refused if it starts with one, as in "!v father b".
 - "Rex is not Victor" is taken as "Rex was seen with Victor", which means the same. Parenthood and
   being related are the only other things that can be denied.
 - Any two faces may marry, whatever their sex. There's no divorce, and every line is true at once.
-- Until the computer has no honest line left, it never plants one whose argument needs cases within
-  cases.
+- Until the computer has no honest line left, it never plants a clash whose argument needs cases
+  within cases.
 - When its check runs out of effort, the computer may challenge on a hunch, more often in a long plot.
 - If the computer finds out that it was fooled after it let a line pass, it writes on as if nothing
   were wrong, and challenges at its next turn.

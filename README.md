@@ -49,7 +49,7 @@ The game starts by printing its rules and the wordings that it knows. Type a sen
   of their parents, and below nobody else. All of those rows are printed, in order.
 - A challenge succeeds only when the lines of a clash are printed, all of them and no others. They
   were all said, and no tree at all satisfies them. None comes from after the plot first broke, and
-  the solver's clashes have no line to spare.
+  none could be left out.
 - In a tree that fits a plot, nobody is their own ancestor, and two faces seen together are never one
   person.
 - The solver comes to an end on every plot, and unless its effort is limited, with a right answer.
@@ -76,7 +76,7 @@ The game starts by printing its rules and the wordings that it knows. Type a sen
 - The words that explain a clash. The argument behind them is proved.
 - That your sentence or command is taken to mean what you meant, that you're asked again after a
   refusal, that the turns alternate, and the score.
-- How the computer chooses its lines, and that it answers in good time.
+- The rest of how the computer chooses its lines, and that it answers in good time.
 
 Ctrl-C ends the game at once, with no verdict.
 
