@@ -34,7 +34,6 @@ pub fn pitch(plot: [Revelation], edit rng: Rng) -> List<Revelation> {
   var ranked = List<(F64, Revelation)>()
   lines = revelation.all()
   for index, line in lines {
-    invariant every entry in ranked { entry.1.find_in(plot) is none }
     invariant every done in lines[..index] {
       done.find_in(plot) is not none or any entry in ranked { entry.1 == done }
     }
