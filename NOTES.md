@@ -1,19 +1,7 @@
 # Notes
 
 ## Open questions
-SPEC.md is a short brief. These readings of it shape the game, and the owner may want others.
-
-- **May a family tree have people from outside the cast?** We say no. A parent that two siblings
-  share, or the link between a grandparent and a grandchild, has to be one of the six faces. A
-  person's mother or father may still be left out of the tree.
-- **Who loses if the plot broke before the last line?** Whoever wrote the last line. A challenge is
-  about the whole plot, so a writer who adds to a broken plot takes it over.
-- **What makes a family tree possible?** The brief gives two laws. We add one mother, one father and
-  one spouse at most, ages from 18 to 99, parents at least 18 years older than their children, no
-  marriage or child between blood relatives, and that a new face is of the same sex as the old one.
-- **Must a revelation add anything?** We say no. So a writer can stall at no risk with lines such as
-  "Rex was seen with Blair", which is true of any man and woman, and wait for the other to bluff.
-- **Does Ctrl-C count as quitting, for rule 6?** We say no. It ends the game at once, with no verdict.
+None.
 
 ## Rules that must always hold
 1. My challenge fails only when a printed family tree satisfies every revelation.
@@ -22,19 +10,41 @@ SPEC.md is a short brief. These readings of it shape the game, and the owner may
 3. Nobody is ever their own ancestor.
 4. Two faces seen together are never one person.
 5. The computer never challenges a plot that it has found consistent.
-6. Every episode that has a line ends with a tree or the clashing lines, even if I quit.
+6. Every episode that has a line ends with a tree or the clashing lines, even if I quit. Ctrl-C
+   isn't quitting: it ends the game at once, with no verdict.
 7. The game never takes my line to mean something else, and a line that it refuses doesn't cost me my
    turn.
+8. In any family tree, exactly one of a line and its denial is true, so a plot that has both is
+   always impossible.
+9. Every challenge is settled, by a printed tree or by clashing lines with none to spare.
+10. The lines about the extended family change no law. A plot without them is possible just when it
+    was before they came.
 
 ## Other rules
+- There are no outsiders. Any third party that a line needs is one of the six faces. A person's mother
+  or father may still be left out of the tree.
+- A challenge is about the whole plot, so whoever adds to a broken plot takes the blame.
+- Beside the brief's two laws, everyone has one mother, one father and one spouse at most, is 18 to 99,
+  and is at least 18 years older than their children. Blood relatives never marry or have a child
+  together, and a new face is of the same sex as the old one.
+- A line needn't add anything, so a writer may stall with "Rex was seen with Blair".
 - The computer opens the first episode, and then the writers take turns to open.
 - A line can't be said twice in an episode, even turned round. One that's impossible by itself is
-  allowed.
+  allowed. Parent, grandparent, their denials, stepparent, parent-in-law, aunt and older say something
+  else when they're turned round, so that's no rerun.
 - A line is refused if it names one face twice, gives an age outside 18 to 99, or calls a man a mother
   or the like.
 - A line may end with . or !, but is refused if it starts with one, as in "!v father b".
-- "Rex is not Victor" is taken as "Rex was seen with Victor", which means the same. Parenthood and
-  being related are the only other things that can be denied.
+- "Rex is not Victor" is taken as "Rex was seen with Victor", which means the same. Being a parent,
+  a grandparent, a sibling, married or related are the only other things that can be denied. Denying
+  any other kinship, or "single" or "only child", is refused with a list of these.
+- An aunt or uncle is a sibling of a parent, and never one by marriage. A niece or nephew is shown
+  turned round, as a son is. Half-siblings count as siblings, also for aunts, cousins and in-laws.
+- Siblings are half-siblings if either has a parent in the tree who isn't the other's.
+- One person's two faces are related, and aren't siblings. An only child needn't have a parent.
+- The computer writes every kind of line, both honestly and as a plant, but parenthood and identity
+  most of all.
+- No reply or verdict takes over a second.
 - Any two faces may marry, whatever their sex. There's no divorce, and every line is true at once.
 - Until the computer has no honest line left, it never plants a clash whose argument needs cases
   within cases.
