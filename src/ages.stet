@@ -11,7 +11,7 @@ pub spec fn agrees(ages: Years, fact: Fact) -> Bool {
     :gap(elder, junior, years) => ages[Int(elder)] >= ages[Int(junior)] + years
     :at_least(face, age) => ages[Int(face)] >= age
     :at_most(face, age) => ages[Int(face)] <= age
-    :tie(_, _, _) | :absurd => true
+    :tie(_, _, _) | :line(_) | :absurd => true
   }
 }
 

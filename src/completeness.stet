@@ -14,18 +14,21 @@ pub spec fn mirrors(tree: Tree, facts: [Fact]) -> Bool {
     and (every a: Face, b: Face { tree.is_parent(a, b) == tied(facts, a, :parent, b) })
     and (every a: Face, b: Face { tree.is_married(a, b) == tied(facts, a, :married, b) })
     and (every face: Face { tree.has_lawful_parents(face) })
-    and every fact in facts { fact is :tie(_, _, _) | :absurd or holds(tree, fact) }
+    and every fact in facts {
+      fact is :tie(_, _, _) | :line(_) | :absurd or holds(tree, fact)
+    }
 }
 
-// Whether the line needs no link, or the facts have one for it.
-pub spec fn has_link(facts: [Fact], line: Revelation) -> Bool {
-  castings(line).is_empty() or any casting in castings(line) { knows_all(facts, casting.facts) }
+// Whether the fact needs no link, or the facts have one for it.
+pub spec fn has_link(facts: [Fact], fact: Fact) -> Bool {
+  not needs_link(fact) or any casting in castings(fact) { knows_all(facts, casting.facts) }
 }
 
-// The tree fits the plot, once the facts include what each line says, and a link for it.
+// The tree fits the plot, once the facts include what each line says, and every link.
 pub proof fn mirror_fits(tree: Tree, facts: [Fact], plot: [Revelation]) {
   require mirrors(tree, facts)
-  require every line in plot { knows_all(facts, outright(line)) and has_link(facts, line) }
+  require every line in plot { knows_all(facts, outright(line)) }
+  require every fact in facts { has_link(facts, fact) }
   claim tree.fits(plot)
 
   prove every a: Face, b: Face { lawful_pair(tree, a, b) } by { pair_is_lawful(tree, facts, a, b) }
@@ -51,7 +54,7 @@ proof fn pair_is_lawful(tree: Tree, facts: [Fact], a: Face, b: Face) {
 }
 
 proof fn line_holds(tree: Tree, facts: [Fact], line: Revelation) {
-  require mirrors(tree, facts), knows_all(facts, outright(line)), has_link(facts, line)
+  require mirrors(tree, facts), knows_all(facts, outright(line)), has_link(facts, :line(line))
   claim tree.satisfies(line)
 
   prove every fact: Fact {
@@ -91,7 +94,7 @@ proof fn fact_is_borne_out(tree: Tree, facts: [Fact], fact: Fact) {
 // Breaking a line down into facts loses none of its meaning.
 proof fn facts_make_the_line(tree: Tree, line: Revelation) {
   require every fact in outright(line) { bears_out(tree, fact) }
-  require not needs_link(line) or any link: Face { is_link(tree, line, link) }
+  require not needs_link(:line(line)) or any link: Face { is_link(tree, line, link) }
   claim tree.satisfies(line)
 
   prove if outright(line).get(0) is some(fact) { bears_out(tree, fact) }
@@ -99,7 +102,7 @@ proof fn facts_make_the_line(tree: Tree, line: Revelation) {
 }
 
 spec fn is_link(tree: Tree, line: Revelation, link: Face) -> Bool {
-  facts_through(line, link) is some(facts)
+  facts_through(:line(line), link) is some(facts)
     and bears_out(tree, facts[0])
     and bears_out(tree, facts[facts.size - 1])
 }

@@ -11,9 +11,11 @@ pub fn explain(argument: Refutation) -> List<Text> {
   proved require argument.keeps_rules()
   claim never panics except ["deep recursion"]
 
-  :whoever_links(line, cases) = argument else return explain_case(argument)
-  var sentences: List<Text> = ["{line.sentence()}, so someone is {open_role(line)}."]
-  for index, casting in premises.castings(line) {
+  :whoever_links(open, cases) = argument else return explain_case(argument)
+  var sentences = List<Text>()
+  narrate(open, edit sentences)
+  sentences.push("{reason(open)}, so someone is {open_role(open.fact)}.")
+  for index, casting in premises.castings(open.fact) {
     sentences.push("Suppose it's {casting.link.title}.")
     for sentence in explain_case(cases[index]) { sentences.push("  {sentence}") }
   }
@@ -25,15 +27,18 @@ fn explain_case(argument: Refutation) -> List<Text> {
   var sentences = List<Text>()
   match argument {
     :absurd(contradiction) => narrate(contradiction, edit sentences)
-    :whoever_links(line, _) =>
-      sentences.push("{line.sentence()}, but every choice for {open_role(line)} ends in a clash.")
+    :whoever_links(open, _) => {
+      narrate(open, edit sentences)
+      sentences.push("{reason(open)}, but every choice for {open_role(open.fact)} ends in a clash.")
+    }
   }
 
   sentences
 }
 
-// Says what a line's link has to be. The line must be one that needs a link.
-fn open_role(line: Revelation) -> Text {
+// Says what a fact's link has to be. The fact must be one that needs a link.
+fn open_role(fact: Fact) -> Text {
+  :line(line) = fact else panic("this fact has no link")
   match line {
     :bond(_, :grandparent, _) => "the parent in between"
     :bond(_, :sibling | :twin, _) => "a parent of both"
@@ -108,6 +113,7 @@ fn wording(fact: Fact) -> Text {
     :gap(a, b, years) => "{a.title} is at least {years} years older than {b.title}"
     :at_least(face, age) => "{face.title} is at least {age}"
     :at_most(face, age) => "{face.title} is at most {age}"
+    :line(line) => line.sentence()
     :absurd => "the plot is impossible"
   }
 }

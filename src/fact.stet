@@ -1,6 +1,8 @@
 // The simple facts that revelations break down into, and the rules that lead from facts to more.
 // Each rule is proved to hold in every lawful tree, so no chain of them can reach a false verdict.
 import ./cast { Age, Face, generation, oldest, youngest }
+import ./premises
+import ./revelation { Revelation }
 import ./tree { Tree, descends, descent_is_transitive, lawful, related }
 
 pub table Tie | is_mutual: Bool {
@@ -25,6 +27,7 @@ pub type Fact =
   | gap(Face, Face, Gap)  // The first face is at least this many years older than the second.
   | at_least(Face, Floor)
   | at_most(Face, Age)
+  | line(Revelation)  // The whole line is true, including whatever the simpler facts leave out.
   | absurd
 
 pub spec fn holds(tree: Tree, fact: Fact) -> Bool {
@@ -41,6 +44,7 @@ pub spec fn holds(tree: Tree, fact: Fact) -> Bool {
     :gap(a, b, years) => tree.age(a) >= tree.age(b) + years
     :at_least(face, age) => tree.age(face) >= age
     :at_most(face, age) => tree.age(face) <= age
+    :line(line) => tree.satisfies(line)
     :absurd => false
   }
 }
@@ -67,6 +71,7 @@ pub fn implied_by(fact: Fact) -> List<Fact> {
     :tie(a, tie, b) => if tie.is_mutual { [:tie(b, tie, a)] } else { [] }
     :gap(a, _, years) => [:at_least(a, youngest + years)]
     :at_least(_, age) if age > oldest => [:absurd]
+    :line(line) => premises.outright(line)
     :at_least(_, _) | :at_most(_, _) | :absurd => []
   }
 }

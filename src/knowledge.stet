@@ -87,6 +87,9 @@ spec fn serial(fact: Fact) -> Int {
     :at_most(face, age) => 1000 + Int(face) + 6 * age
     :at_least(face, age) => 2000 + Int(face) + 6 * age
     :gap(a, b, years) => 5000 + Int(a) + 6 * Int(b) + 36 * years
+    :line(:back_from_the_dead(face)) => 13_000 + Int(face)
+    :line(:aged(face, age)) => 14_000 + Int(face) + 6 * age
+    :line(:bond(a, bond, b)) => 15_000 + Int(a) + 6 * Int(b) + 36 * Int(bond)
   }
 }
 

@@ -1,6 +1,6 @@
 // The solver's working: the facts so far, and all that the rules make of them.
 import ./assembly
-import ./completeness { mirrors }
+import ./completeness { has_link, mirrors }
 import ./fact { Fact, combine, implied_by }
 import ./knowledge {
   facts_run_out, has_combined, has_no_repeat, is_studied, knows, knows_all, most_facts, still_knows,
@@ -34,6 +34,7 @@ pub spec fn Notebook.remembers(self, earlier: Notebook) -> Bool {
 }
 
 pub spec fn Notebook.steps_left(self) -> Int { most_facts - @studied }
+pub spec fn Notebook.room_left(self) -> Int { most_facts - @entries.size }
 
 // Starts with what the lines say outright.
 pub fn Notebook.new(plot: [Revelation]) -> Notebook {
@@ -113,6 +114,24 @@ pub fn Notebook.study_next(edit self) -> Frozen<Deduction>? {
 
   @studied += 1
   @entries[first_new..].first_where(new => new.fact is :absurd)
+}
+
+// Returns an entry whose link is still to be cast.
+pub fn Notebook.loose_end(self) -> Frozen<Deduction>? {
+  claim if result is some(open) {
+    open.follows(@plot, @supposed) and not has_link(@facts(), open.fact)
+  } else {
+    every fact in @facts() { has_link(@facts(), fact) }
+  }
+
+  @entries.first_where(entry => @lacks_link(entry.fact))
+}
+
+fn Notebook.lacks_link(self, open: Fact) -> Bool {
+  claim result == not has_link(@facts(), open)
+
+  premises.needs_link(open)
+    and not premises.castings(open).any(casting => casting.facts.all(fact => @knows(fact)))
 }
 
 // Returns the tree that has just the ties that are known.

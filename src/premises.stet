@@ -1,7 +1,7 @@
 // Breaks a revelation down into facts. Some hold outright. The rest depend on which face is the
 // line's link: the unnamed third party, such as the parent that two siblings share.
 import ./cast { Face, generation }
-import ./fact { Fact, all_hold }
+import ./fact { Fact, all_hold, holds }
 import ./revelation { Bond, Revelation }
 import ./tree { Tree, descends, in_laws_are_unrelated, lawful, lawful_pair, related }
 
@@ -14,7 +14,7 @@ pub fn outright(line: Revelation) -> List<Fact> {
   match line {
     :bond(a, bond, b) => bond_facts(a, bond, b)
     :aged(face, age) => [:at_least(face, age), :at_most(face, age)]
-    :back_from_the_dead(_) => []
+    :back_from_the_dead(_) => [:line(line)]
   }
 }
 
@@ -31,16 +31,17 @@ fn bond_facts(a: Face, bond: Bond, b: Face) -> List<Fact> {
     in_laws_are_unrelated(tree, a, link, b)
   }
 
+  whole = Fact.line(:bond(a, bond, b))
   match bond {
     :parent => [:tie(a, :parent, b)]
     :not_parent => [:tie(a, :not_parent, b)]
-    :grandparent => [:gap(a, b, 2 * generation), :tie(a, :ancestor, b)]
-    :sibling => [:tie(a, :apart, b), :tie(a, :related, b)]
-    :twin => [:tie(a, :twin, b), :tie(a, :apart, b), :tie(a, :related, b)]
+    :grandparent => [:gap(a, b, 2 * generation), :tie(a, :ancestor, b), whole]
+    :sibling => [:tie(a, :apart, b), :tie(a, :related, b), whole]
+    :twin => [:tie(a, :twin, b), :tie(a, :apart, b), :tie(a, :related, b), whole]
     :unrelated => [:tie(a, :unrelated, b)]
     :married => [:tie(a, :married, b)]
-    :parent_in_law => [:tie(a, :unrelated, b)]
-    :step_parent => [:tie(a, :not_parent, b), :tie(a, :apart, b)]
+    :parent_in_law => [:tie(a, :unrelated, b), whole]
+    :step_parent => [:tie(a, :not_parent, b), :tie(a, :apart, b), whole]
     :older => [:gap(a, b, 1)]
     :same => [:tie(a, :same, b)]
     :seen_together => [:tie(a, :apart, b)]
@@ -50,53 +51,54 @@ fn bond_facts(a: Face, bond: Bond, b: Face) -> List<Fact> {
 // One choice of a line's link, with the facts that then hold.
 pub data Casting { link: Face, facts: List<Fact> }
 
-// Returns every way to cast the line's link. It's empty if the line needs none.
-pub fn castings(line: Revelation) -> List<Casting> {
+// Returns every way to cast the fact's link. It's empty if the fact needs none.
+pub fn castings(fact: Fact) -> List<Casting> {
   claim every tree: Tree {
-    if lawful(tree) and tree.satisfies(line) and not result.is_empty() {
+    if lawful(tree) and holds(tree, fact) and not result.is_empty() {
       any casting in result { all_hold(tree, casting.facts) }
     }
   }
 
-  claim result.is_empty() == not needs_link(line)
-  claim every casting in result { facts_through(line, casting.link) == casting.facts }
+  claim result.is_empty() == not needs_link(fact)
+  claim every casting in result { facts_through(fact, casting.link) == casting.facts }
 
   var found = List<Casting>()
   for index, link in Face.all {
     invariant every done in Face.all[..index] {
-      if facts_through(line, done) is some(facts) {
+      if facts_through(fact, done) is some(facts) {
         any casting in found { casting.facts == facts }
       }
     }
 
-    invariant found.is_empty() or needs_link(line)
+    invariant found.is_empty() or needs_link(fact)
 
-    if facts_through(line, link) is some(facts) { found.push(Casting { link, facts }) }
+    if facts_through(fact, link) is some(facts) { found.push(Casting { link, facts }) }
   }
 
   prove every tree: Tree {
-    if lawful(tree) and tree.satisfies(line) and needs_link(line) {
-      any link in Face.all { is_link(tree, line, link) }
+    if lawful(tree) and holds(tree, fact) and needs_link(fact) {
+      any link in Face.all { is_link(tree, fact, link) }
     }
   } by {
-    some_face_is_the_link(tree, line)
+    some_face_is_the_link(tree, fact)
   }
 
   found
 }
 
-pub spec fn needs_link(line: Revelation) -> Bool {
+pub fn needs_link(fact: Fact) -> Bool {
+  :line(line) = fact else return false
   line is :back_from_the_dead(_)
     | :bond(_, :grandparent | :sibling | :twin | :parent_in_law | :step_parent, _)
 }
 
-spec fn is_link(tree: Tree, line: Revelation, link: Face) -> Bool {
-  facts_through(line, link) is some(facts) and all_hold(tree, facts)
+spec fn is_link(tree: Tree, fact: Fact, link: Face) -> Bool {
+  facts_through(fact, link) is some(facts) and all_hold(tree, facts)
 }
 
-proof fn some_face_is_the_link(tree: Tree, line: Revelation) {
-  require lawful(tree), tree.satisfies(line), needs_link(line)
-  claim any link in Face.all { is_link(tree, line, link) }
+proof fn some_face_is_the_link(tree: Tree, fact: Fact) {
+  require lawful(tree), holds(tree, fact), needs_link(fact)
+  claim any link in Face.all { is_link(tree, fact, link) }
 
   prove every face: Face {
     not tree.is_parent(face, face) and not tree.is_married(face, face)
@@ -104,28 +106,30 @@ proof fn some_face_is_the_link(tree: Tree, line: Revelation) {
     prove lawful_pair(tree, face, face) and descends(tree, face, face)
   }
 
+  :line(line) = fact else return
   match line {
     :bond(a, :grandparent, b) => prove every link: Face {
-      if tree.is_parent(a, link) and tree.is_parent(link, b) { is_link(tree, line, link) }
+      if tree.is_parent(a, link) and tree.is_parent(link, b) { is_link(tree, fact, link) }
     }
     :bond(a, :sibling | :twin, b) => prove every link: Face {
-      if tree.is_parent(link, a) and tree.is_parent(link, b) { is_link(tree, line, link) }
+      if tree.is_parent(link, a) and tree.is_parent(link, b) { is_link(tree, fact, link) }
     }
     :bond(a, :parent_in_law, b) => prove every link: Face {
-      if tree.is_parent(a, link) and tree.is_married(link, b) { is_link(tree, line, link) }
+      if tree.is_parent(a, link) and tree.is_married(link, b) { is_link(tree, fact, link) }
     }
     :bond(a, :step_parent, b) => prove every link: Face {
-      if tree.is_married(a, link) and tree.is_parent(link, b) { is_link(tree, line, link) }
+      if tree.is_married(a, link) and tree.is_parent(link, b) { is_link(tree, fact, link) }
     }
     :back_from_the_dead(face) => prove every link: Face {
-      if link != face and tree.is_same(face, link) { is_link(tree, line, link) }
+      if link != face and tree.is_same(face, link) { is_link(tree, fact, link) }
     }
     else => {}
   }
 }
 
-// Returns none if the line needs no link, or this face plainly can't be it.
-pub fn facts_through(line: Revelation, link: Face) -> List<Fact>? {
+// Returns none if the fact needs no link, or this face plainly can't be it.
+pub fn facts_through(fact: Fact, link: Face) -> List<Fact>? {
+  :line(line) = fact else return none
   match line {
     :bond(a, _, b) if link == a or link == b => none
     :bond(a, :grandparent, b) => [:tie(a, :parent, link), :tie(link, :parent, b)]
@@ -138,12 +142,13 @@ pub fn facts_through(line: Revelation, link: Face) -> List<Fact>? {
 }
 
 test "a link is any face that the line doesn't name" {
-  links = castings(:bond(:victor, :grandparent, :rex)).map(casting => casting.link)
+  links = castings(:line(:bond(:victor, :grandparent, :rex))).map(casting => casting.link)
   expect links == [:blair, :celeste, :delphine, :thorne]
 }
 
 test "a woman comes back from the dead as another woman" {
-  expect castings(:back_from_the_dead(:blair)).map(casting => casting.link) == [:celeste, :delphine]
+  links = castings(:line(:back_from_the_dead(:blair))).map(casting => casting.link)
+  expect links == [:celeste, :delphine]
 }
 
-expect castings(:bond(:rex, :married, :blair)).is_empty()
+expect castings(:line(:bond(:rex, :married, :blair))).is_empty()

@@ -16,8 +16,8 @@ pub type Ground =
 
 pub type Refutation =
   | absurd(Frozen<Deduction>)
-  // One refutation for each of the line's castings, in their order.
-  | whoever_links(Revelation, List<Refutation>)
+  // One refutation for each of the fact's castings, in their order.
+  | whoever_links(Frozen<Deduction>, List<Refutation>)
 
 // Whether each step is one that the rules allow.
 pub spec fn Deduction.keeps_rules(self) -> Bool {
@@ -33,7 +33,8 @@ pub spec fn Deduction.keeps_rules(self) -> Bool {
 pub spec fn Refutation.keeps_rules(self) -> Bool {
   match self {
     :absurd(deduction) => deduction.fact is :absurd and deduction.keeps_rules()
-    :whoever_links(line, cases) => 0 < cases.size == premises.castings(line).size
+    :whoever_links(open, cases) => open.keeps_rules()
+      and 0 < cases.size == premises.castings(open.fact).size
       and every case in cases { case.keeps_rules() }
   }
 }
@@ -54,13 +55,13 @@ pub spec fn Deduction.needs(self, given: Given) -> Bool {
 pub spec fn Refutation.needs(self, given: Given) -> Bool {
   match self {
     :absurd(deduction) => deduction.needs(given)
-    :whoever_links(line, cases) => given == :line(line)
-      or any index, case in cases { case.needs(given) and not is_cast(given, line, index) }
+    :whoever_links(open, cases) => open.needs(given)
+      or any index, case in cases { case.needs(given) and not is_cast(given, open.fact, index) }
   }
 }
 
-pub spec fn is_cast(given: Given, line: Revelation, index: Int) -> Bool {
-  premises.castings(line).get(index) is some(casting) and given.is_among([], casting.facts)
+pub spec fn is_cast(given: Given, fact: Fact, index: Int) -> Bool {
+  premises.castings(fact).get(index) is some(casting) and given.is_among([], casting.facts)
 }
 
 pub spec fn Given.is_among(self, plot: [Revelation], supposed: [Fact]) -> Bool {
@@ -108,10 +109,10 @@ fn Refutation.rules_out(self, plot: [Revelation], supposed: [Fact]) -> Bool {
 
   match self {
     :absurd(deduction) => deduction.fact is :absurd and deduction.is_sound(plot, supposed)
-    :whoever_links(line, cases) => {
-      castings = premises.castings(line)
-      prove @needs(:line(line))
-      if not plot.has(line) or castings.is_empty() or cases.size != castings.size { return false }
+    :whoever_links(open, cases) => {
+      if not open.is_sound(plot, supposed) { return false }
+      castings = premises.castings(open.fact)
+      if castings.is_empty() or cases.size != castings.size { return false }
       for index, casting in castings {
         invariant every tree: Tree {
           if tree.fits(plot) and all_hold(tree, supposed) {
@@ -152,7 +153,7 @@ fn Refutation.rests_on(self, given: Given) -> Bool {
 
   match self {
     :absurd(deduction) => deduction.rests_on(given)
-    :whoever_links(split, cases) => given == :line(split) or cases.any(case => case.rests_on(given))
+    :whoever_links(open, cases) => open.rests_on(given) or cases.any(case => case.rests_on(given))
   }
 }
 

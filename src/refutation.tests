@@ -29,10 +29,13 @@ test "an argument can't rest on a made-up fact, or stop short" {
 test "an argument by cases has to cover every casting" {
   returned = Revelation.back_from_the_dead(:rex)
   plot = [returned, rex_with_victor, rex_with_thorne]
+  open = deduce(:line(returned), :stated(returned))
+  apart = deduce(:tie(:rex, :apart, :victor), :stated(rex_with_victor))
   not_thorne = two_at_once(:thorne, :supposed)
   not_victor = two_at_once(:victor, :supposed)
-  expect Refutation.whoever_links(returned, [not_thorne, not_victor]).refutes(plot)
-  expect not Refutation.whoever_links(returned, [not_thorne]).refutes(plot)
-  expect not Refutation.whoever_links(returned, [not_thorne, not_thorne]).refutes(plot)
-  expect not Refutation.whoever_links(rex_with_victor, []).refutes(plot)
+  expect Refutation.whoever_links(open, [not_thorne, not_victor]).refutes(plot)
+  expect not Refutation.whoever_links(open, [not_thorne]).refutes(plot)
+  expect not Refutation.whoever_links(open, [not_thorne, not_thorne]).refutes(plot)
+  expect not Refutation.whoever_links(open, [not_thorne, not_victor]).refutes(plot[1..])
+  expect not Refutation.whoever_links(apart, []).refutes(plot)
 }

@@ -1,6 +1,6 @@
 // Searches for a family tree, or else for an argument that there is none. It's proved to stop with
 // an answer that passes its check in verdict.stet.
-import ./completeness { has_link, mirror_fits }
+import ./completeness { mirror_fits }
 import ./knowledge { knows, knows_all }
 import ./notebook { Notebook }
 import ./premises
@@ -38,9 +38,8 @@ fn search(plot: [Revelation], take notes: Notebook, edit effort: Effort) -> Answ
   claim if result is some(:found(tree)) { tree.fits(plot) }
   claim if result is some(:refuted(argument)) { argument.follows(plot, notes.supposed) }
   claim if (old effort) is :unlimited { effort is :unlimited and result is not none }
-  decreases links_lacking(plot, notes)
+  decreases notes.room_left()
 
-  spec start = notes
   while not notes.is_finished() {
     decreases notes.steps_left()
 
@@ -48,14 +47,14 @@ fn search(plot: [Revelation], take notes: Notebook, edit effort: Effort) -> Answ
     if notes.study_next() is some(contradiction) { return :refuted(:absurd(contradiction)) }
   }
 
-  line = plot.first_where(line => lacks_link(line, notes)) else {
+  open = notes.loose_end() else {
     tree = notes.tree()
     proof mirror_fits(tree, notes.facts(), plot)
     return :found(tree)
   }
 
   var cases = List<Refutation>()
-  castings = premises.castings(line)
+  castings = premises.castings(open.fact)
   for index, casting in castings {
     invariant cases.size == index
     invariant every done in 0..index {
@@ -64,7 +63,6 @@ fn search(plot: [Revelation], take notes: Notebook, edit effort: Effort) -> Answ
 
     var trial = notes
     trial.suppose(casting.facts)
-    proof one_link_fewer(plot, line, start, trial)
     answer = try search(plot, trial, edit effort)
 
     // If the argument didn't need this casting, the trouble is elsewhere, and no other will help.
@@ -73,34 +71,5 @@ fn search(plot: [Revelation], take notes: Notebook, edit effort: Effort) -> Answ
     cases.push(argument)
   }
 
-  :refuted(:whoever_links(line, cases))
-}
-
-fn lacks_link(line: Revelation, notes: Notebook) -> Bool {
-  claim result == not has_link(notes.facts(), line)
-
-  castings = premises.castings(line)
-  not castings.is_empty()
-    and not castings.any(casting => casting.facts.all(fact => notes.knows(fact)))
-}
-
-spec fn links_lacking(plot: [Revelation], notes: Notebook) -> Int {
-  plot.count(line => not has_link(notes.facts(), line))
-}
-
-proof fn one_link_fewer(
-  plot: [Revelation],
-  linked: Revelation,
-  earlier: Notebook,
-  later: Notebook,
-) {
-  require later.remembers(earlier),
-    not has_link(earlier.facts(), linked),
-    has_link(later.facts(), linked)
-  claim links_lacking(plot, later) <= links_lacking(plot, earlier)
-  claim if plot.has(linked) { links_lacking(plot, later) < links_lacking(plot, earlier) }
-
-  if plot.size > 0 {
-    one_link_fewer(plot[..plot.size - 1], linked, earlier, later)
-  }
+  :refuted(:whoever_links(open, cases))
 }
