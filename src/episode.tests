@@ -72,6 +72,10 @@ test "a challenge, a quit and the end of input each end with a tree" with scenar
 
 test "every example in the help can be read" {
   examples = guide.help.lines().filter(line => line.starts_with("  "))
-  expect examples.size == 14
-  for example in examples { _ = reading.read(example.first_bytes(34)) }
+  expect examples.size == 19
+  for example in examples { _ = reading.read(example.first_bytes(36)) }
+}
+
+test "the help and the rules fit within 80 columns" {
+  for line in "{guide.help}\n{guide.rules()}".lines() { expect line.char_count() <= 80 }
 }

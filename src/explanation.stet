@@ -129,5 +129,6 @@ fn tie_wording(a: Face, tie: Tie, b: Face) -> Text {
     :unrelated => "{a.title} can't be related to {b.title}"
     :married => Revelation.bond(a, :married, b).sentence()
     :twin => Revelation.bond(a, :twin, b).sentence()
+    :shares_parent => "{a.title} shares a parent with {b.title}"
   }
 }

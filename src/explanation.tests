@@ -35,6 +35,16 @@ test "each casting gets a case of its own" {
       """
 }
 
+test "a denial is set against what it denies" {
+  expect why(["Rex is Thorne's brother", "Thorne is not Rex's brother"])
+    == "Thorne is not Rex's brother, but Rex is Thorne's brother."
+  expect why(["v father r", "v father t", "r only child", "r seen t"]) == """
+    Victor is Rex's father and Victor is Thorne's father, so Rex shares a parent with Thorne.
+    Rex is an only child and Rex shares a parent with Thorne, so Rex is really Thorne.
+    Rex is really Thorne, but Rex was seen with Thorne.
+    """
+}
+
 test "any clash is explained, and ends in its contradiction" (seed: u32) {
   var rng = random.new(seed)
   plot = rng.sample(revelation.all().filter(line => line is not :aged(_, age) or age % 9 == 0), 8)

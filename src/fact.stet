@@ -2,19 +2,20 @@
 // Each rule is proved to hold in every lawful tree, so no chain of them can reach a false verdict.
 import ./cast { Age, Face, generation, oldest, youngest }
 import ./premises
-import ./revelation { Revelation }
+import ./revelation { Bond, Revelation }
 import ./tree { Tree, descends, descent_is_transitive, lawful, related }
 
-pub table Tie | is_mutual: Bool {
-  same        | true
-  apart       | true
-  parent      | false
-  not_parent  | false
-  ancestor    | false
-  related     | true
-  unrelated   | true
-  married     | true
-  twin        | true
+pub table Tie   | is_mutual: Bool {
+  same          | true
+  apart         | true
+  parent        | false
+  not_parent    | false
+  ancestor      | false
+  related       | true
+  unrelated     | true
+  married       | true
+  twin          | true
+  shares_parent | true
 }
 
 // The rules only add to a number that's within a lifetime, since a larger one has already doomed
@@ -41,6 +42,9 @@ pub spec fn holds(tree: Tree, fact: Fact) -> Bool {
     :tie(a, :unrelated, b) => not related(tree, a, b)
     :tie(a, :married, b) => tree.is_married(a, b)
     :tie(a, :twin, b) => tree.is_twin(a, b)
+    :tie(a, :shares_parent, b) => any parent: Face {
+      tree.is_parent(parent, a) and tree.is_parent(parent, b)
+    }
     :gap(a, b, years) => tree.age(a) >= tree.age(b) + years
     :at_least(face, age) => tree.age(face) >= age
     :at_most(face, age) => tree.age(face) <= age
@@ -95,6 +99,8 @@ pub fn combine(first: Fact, second: Fact) -> Fact? {
     (:gap(_, b, m), :gap(c, _, n)) if b == c and m + n > 0 => :absurd
     (:gap(a, b, years), :at_least(c, age)) if b == c and age <= oldest => :at_least(a, age + years)
     (:at_least(a, low), :at_most(b, high)) if a == b and low > high => :absurd
+    (:line(denial), :tie(a, tie, b)) => deny_tie(denial, a, tie, b)
+    (:line(denial), :line(:bond(a, bond, b))) if denies(denial, a, bond, b) => :absurd
     else => none
   }
 }
@@ -123,11 +129,39 @@ fn combine_ties(a: Face, one: Tie, b: Face, c: Face, other: Tie, d: Face) -> Fac
     (:same, _) if a == d => :tie(c, other, b)
     // A child has one mother and one father, who aren't blood relatives.
     (:parent, :parent) if b == d => :tie(a, if a.sex == c.sex { :same } else { :unrelated }, c)
+    (:parent, :parent) if a == c => :tie(b, :shares_parent, d)
     (:married, :married) if a == c => :tie(b, :same, d)
     (:parent, :twin) if b == c => :tie(a, :parent, d)
     (:ancestor, :ancestor) if b == c => :tie(a, :ancestor, d)
     (:ancestor, :ancestor) if a == c => :tie(b, :related, d)
     else => none
+  }
+}
+
+// Returns what follows from a tie, given a line that denies something.
+fn deny_tie(denial: Revelation, a: Face, tie: Tie, b: Face) -> Fact? {
+  match (denial, tie) {
+    (:bond(c, :not_married, d), :married) if a == c and b == d => :absurd
+    (:single(c), :married) if a == c => :absurd
+    (:bond(c, :not_grandparent, d), :parent) if a == c => :tie(b, :not_parent, d)
+    (:bond(c, :not_sibling, d), :shares_parent) if a == c and b == d => one_child(a, b)
+    (:only_child(c), :shares_parent) if a == c => one_child(a, b)
+    else => none
+  }
+}
+
+// Two faces that share a parent, and aren't siblings, have to be one person.
+fn one_child(a: Face, b: Face) -> Fact {
+  if a.sex == b.sex { :tie(a, :same, b) } else { :absurd }
+}
+
+// Whether the bond is flatly denied. Casting its link would show that too, but in many more words.
+fn denies(denial: Revelation, a: Face, bond: Bond, b: Face) -> Bool {
+  match (denial, bond) {
+    (:bond(c, :not_grandparent, d), :grandparent) => a == c and b == d
+    (:bond(c, :not_sibling, d), :sibling | :twin) => (a, b) == (c, d) or (a, b) == (d, c)
+    (:only_child(c), :sibling | :twin) => a == c or b == c
+    else => false
   }
 }
 

@@ -24,20 +24,26 @@ pub fn rules() -> Text {
 
 pub const help = """
   Type a revelation like one of these, about any of the cast:
-    Victor is Blair's father         or mother, son, daughter
+    Victor is Blair's father           or mother, son, daughter
     Victor is not Blair's father
-    Delphine is Rex's grandmother    or grandfather, grandson, granddaughter
-    Blair is Rex's sister            or brother: they share at least one parent
-    Blair is Celeste's twin          siblings, with the same parents and age
-    Rex is not related to Celeste    by blood
+    Delphine is Rex's grandmother      or grandfather, grandson, granddaughter
+    Victor is not Blair's grandfather  not a parent of either of her parents
+    Blair is Rex's sister              or brother: they share a parent, or both
+    Rex is not Blair's brother         they share no parent, or are one person
+    Rex is an only child               he has no sibling, and needs no parent
+    Blair is Celeste's twin            siblings, with the same parents and age
+    Rex is not related to Celeste      by blood
     Thorne is married to Blair
-    Victor is Rex's father-in-law    the father of Rex's spouse
-    Delphine is Blair's stepmother   her parent's wife, but not her mother
-    Victor is older than Rex         or younger
+    Rex is not married to Blair        though each may have another spouse
+    Rex is single                      he has no spouse
+    Victor is Rex's father-in-law      the father of Rex's spouse
+    Delphine is Blair's stepmother     her parent's wife, but not her mother
+    Victor is older than Rex           or younger
     Delphine is 64
-    Rex is really Thorne             one person with two faces
-    Rex was seen with Victor         two people
-    Victor is back from the dead     he's also one of the other faces
-  Initials will do, as in: v father b, t married b, r seen v, d 64.
+    Rex is really Thorne               one person with two faces
+    Rex was seen with Victor           two people
+    Victor is back from the dead       he's also one of the other faces
+  Initials will do, as in: v father b, t married b, r seen v, d 64,
+  r not brother b, r single, r only child.
   Or type: challenge (or just !), recap, rules, help, quit.
   """

@@ -88,6 +88,8 @@ spec fn serial(fact: Fact) -> Int {
     :at_least(face, age) => 2000 + Int(face) + 6 * age
     :gap(a, b, years) => 5000 + Int(a) + 6 * Int(b) + 36 * years
     :line(:back_from_the_dead(face)) => 13_000 + Int(face)
+    :line(:single(face)) => 13_100 + Int(face)
+    :line(:only_child(face)) => 13_200 + Int(face)
     :line(:aged(face, age)) => 14_000 + Int(face) + 6 * age
     :line(:bond(a, bond, b)) => 15_000 + Int(a) + 6 * Int(b) + 36 * Int(bond)
   }

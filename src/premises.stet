@@ -14,7 +14,7 @@ pub fn outright(line: Revelation) -> List<Fact> {
   match line {
     :bond(a, bond, b) => bond_facts(a, bond, b)
     :aged(face, age) => [:at_least(face, age), :at_most(face, age)]
-    :back_from_the_dead(_) => [:line(line)]
+    :back_from_the_dead(_) | :single(_) | :only_child(_) => [:line(line)]
   }
 }
 
@@ -45,6 +45,7 @@ fn bond_facts(a: Face, bond: Bond, b: Face) -> List<Fact> {
     :older => [:gap(a, b, 1)]
     :same => [:tie(a, :same, b)]
     :seen_together => [:tie(a, :apart, b)]
+    :not_grandparent | :not_sibling | :not_married => [whole]
   }
 }
 

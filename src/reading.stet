@@ -3,7 +3,12 @@
 import ./cast { Age, Face, oldest, youngest }
 import ./revelation { Bond, Revelation }
 
-pub type Unreadable = unknown_wording | same_face_twice | wrong_sex(Face, Text) | age_out_of_range
+pub type Unreadable =
+  | unknown_wording
+  | same_face_twice
+  | wrong_sex(Face, Text)
+  | age_out_of_range
+  | cannot_be_denied
 
 pub fn Unreadable.message(self) -> Text {
   match self {
@@ -11,6 +16,8 @@ pub fn Unreadable.message(self) -> Text {
     :same_face_twice => "That line needs two different faces."
     :wrong_sex(face, noun) => "{face.title} is a {face.sex.name}, and can't be anyone's {noun}."
     :age_out_of_range => "Everyone on this show is from {youngest} to {oldest} years old."
+    :cannot_be_denied =>
+      "You can only deny: parent, grandparent, sibling, married, related, same person."
   }
 }
 
@@ -34,6 +41,9 @@ table Family      | woman: Str        | man: Str        | either: Str     | bond
   twins           | "twin sister"     | "twin brother"  | "twin"          | :twin          | false
   spouses         | "wife"            | "husband"       | "spouse"        | :married       | false
 }
+
+// The nouns that can describe both faces at once.
+const plurals: List<(Str, Bond)> = [("siblings", :sibling), ("twins", :twin)]
 
 // A line's words, with _ in place of each face and # in place of each number.
 data Outline { wording: Text, faces: List<Face>, numbers: List<Text> }
@@ -75,6 +85,10 @@ pub fn read(line: Str) -> Revelation {
 fn about_one(wording: Str, face: Face, numbers: [Text]) -> Revelation {
   match wording {
     "_ is back from dead" | "_ is back" | "_ back" => :back_from_the_dead(face)
+    "_ is single" | "_ single" => :single(face)
+    "_ is only child" | "_ only child" => :only_child(face)
+    "_ is not single" | "_ not single" | "_ is not only child" | "_ not only child" =>
+      fail Unreadable.cannot_be_denied
     "_ is #" | "_ is # years old" | "_ #" => {
       years = numbers[0].to_int() else fail Unreadable.age_out_of_range
       :aged(face, Age.of(years) else fail Unreadable.age_out_of_range)
@@ -89,16 +103,21 @@ fn about_two(wording: Str, a: Face, b: Face) -> Revelation {
     "_ was seen with _" | "_ and _ were seen together" | "_ seen with _" | "_ seen _"
       | "_ is not _" => :bond(a, :seen_together, b)
     "_ is married to _" | "_ and _ are married" | "_ married _" => :bond(a, :married, b)
+    "_ is not married to _" | "_ and _ are not married" | "_ not married _" =>
+      :bond(a, :not_married, b)
     "_ is older than _" | "_ older _" => :bond(a, :older, b)
     "_ is younger than _" | "_ younger _" => :bond(b, :older, a)
     "_ is not related to _" | "_ and _ are not related" | "_ unrelated _" => :bond(a, :unrelated, b)
-    "_ and _ are siblings" => :bond(a, :sibling, b)
-    "_ and _ are twins" => :bond(a, :twin, b)
     else => by_noun(wording, a, b)
   }
 }
 
 fn by_noun(wording: Str, a: Face, b: Face) -> Revelation {
+  for (plural, bond) in plurals {
+    if wording == "_ and _ are {plural}" { return :bond(a, bond, b) }
+    if wording == "_ and _ are not {plural}" { return :bond(a, deny(bond), b) }
+  }
+
   for family in Family.all {
     for noun in [family.woman, family.man, family.either] {
       (place, is_denied) = find_subject(wording, noun) else continue
@@ -110,9 +129,7 @@ fn by_noun(wording: Str, a: Face, b: Face) -> Revelation {
 
       if noun != own_noun and noun != family.either { fail Unreadable.wrong_sex(subject, noun) }
 
-      // Parenthood is the only kinship that can be denied.
-      if is_denied and family.bond != :parent { fail Unreadable.unknown_wording }
-      bond = if is_denied { Bond.not_parent } else { family.bond }
+      bond = if is_denied { deny(family.bond) } else { family.bond }
       return if family.is_reversed {
         :bond(other, bond, subject)
       } else {
@@ -123,6 +140,8 @@ fn by_noun(wording: Str, a: Face, b: Face) -> Revelation {
 
   fail Unreadable.unknown_wording
 }
+
+fn deny(bond: Bond) -> Bond { bond.denial() else fail Unreadable.cannot_be_denied }
 
 type Place = first | second
 

@@ -98,6 +98,8 @@ test "the other wordings" {
   expect heard("Blair is Rex's wife") == "Blair is married to Rex"
   expect heard("Blair and Rex were seen together") == "Blair was seen with Rex"
   expect heard("Rex and Victor are the same person") == "Rex is really Victor"
+  expect heard("r single") == "Rex is single"
+  expect heard("r only child") == "Rex is an only child"
   expect heard("d 77") == "Delphine is 77"
   expect heard("t back") == "Thorne is back from the dead"
 }
@@ -107,14 +109,44 @@ test "a denial is understood or refused, and never dropped" {
   expect heard("Rex's mother is not Blair") == "Blair is not Rex's mother"
   expect heard("Rex is not Victor") == "Rex was seen with Victor"
   expect read(
-    each(
-      "Rex is not Blair's brother",
-      "Rex is not married to Blair",
-      "Rex is not older than Blair",
-      "Rex is not 40",
-      "Rex is never Blair's father",
-    )
+    each("Rex is not older than Blair", "Rex is not 40", "Rex is never Blair's father")
   ) fails :unknown_wording
+}
+
+test "a denial can be worded in every form" {
+  for (noun, meaning) in [
+    ("brother", "Rex is not Blair's brother"),
+    ("husband", "Rex is not married to Blair"),
+    ("grandfather", "Rex is not Blair's grandfather"),
+    ("grandson", "Blair is not Rex's grandmother"),
+  ] {
+    for form in [
+      "Rex isn't Blair's N",
+      "Rex is not the N of Blair",
+      "Blair's N is not Rex",
+      "r not N b",
+    ] {
+      expect heard(form.replace("N", noun)) == meaning
+    }
+  }
+
+  expect heard("Blair is not Victor's granddaughter") == "Victor is not Blair's grandfather"
+  expect heard("Rex and Blair are not siblings") == "Rex is not Blair's brother"
+  expect heard(each("Rex and Blair aren't married", "r not married b"))
+    == "Rex is not married to Blair"
+}
+
+test "denying any other kinship is refused with the list of what can be denied" {
+  expect read(
+    each(
+      "Rex is not Blair's twin",
+      "Rex and Blair are not twins",
+      "r not stepson b",
+      "Blair's father-in-law is not Rex",
+      "Rex is not single",
+      "Rex is not an only child",
+    )
+  ) fails :cannot_be_denied
 }
 
 test "a line that can't be used is refused with its reason" {

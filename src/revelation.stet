@@ -2,31 +2,50 @@
 import ./cast { Age, Face, oldest, youngest }
 
 // What the first face is to the second. A mutual bond says the same with the faces swapped.
-pub table Bond  | is_mutual: Bool {
-  parent        | false
-  not_parent    | false
-  grandparent   | false
-  sibling       | true
-  twin          | true
-  unrelated     | true
-  married       | true
-  parent_in_law | false
-  step_parent   | false
-  older         | false
-  same          | true
-  seen_together | true
+pub table Bond    | is_mutual: Bool {
+  parent          | false
+  not_parent      | false
+  grandparent     | false
+  sibling         | true
+  twin            | true
+  unrelated       | true
+  married         | true
+  parent_in_law   | false
+  step_parent     | false
+  older           | false
+  same            | true
+  seen_together   | true
+  not_grandparent | false
+  not_sibling     | true
+  not_married     | true
+}
+
+// Returns the bond that says the exact opposite, or none if this one can't be denied.
+pub fn Bond.denial(self) -> Bond? {
+  match self {
+    :parent => :not_parent
+    :grandparent => :not_grandparent
+    :sibling => :not_sibling
+    :married => :not_married
+    :same => :seen_together
+    else => none
+  }
 }
 
 pub type Revelation =
   | bond(Face, Bond, Face)
   | aged(Face, Age)
   | back_from_the_dead(Face)  // This face is one person with some other face.
+  | single(Face)
+  | only_child(Face)
 
 pub fn Revelation.sentence(self) -> Text {
   match self {
     :bond(a, bond, b) => bond_sentence(a, bond, b)
     :aged(face, age) => "{face.title} is {age}"
     :back_from_the_dead(face) => "{face.title} is back from the dead"
+    :single(face) => "{face.title} is single"
+    :only_child(face) => "{face.title} is an only child"
   }
 }
 
@@ -46,6 +65,9 @@ fn bond_sentence(first: Face, bond: Bond, second: Face) -> Text {
     :older => "{a} is older than {b}"
     :same => "{a} is really {b}"
     :seen_together => "{a} was seen with {b}"
+    :not_grandparent => "{a} is not {b}'s grand{first.sex.parent}"
+    :not_sibling => "{a} is not {b}'s {first.sex.sibling}"
+    :not_married => "{a} is not married to {b}"
   }
 }
 
@@ -68,8 +90,7 @@ pub fn all() -> List<Revelation> {
 fn all_about(a: Face) -> List<Revelation> {
   claim every age: Age { result.has(:aged(a, age)) }
 
-  var lines = List<Revelation>()
-  lines.push(:back_from_the_dead(a))
+  var lines: List<Revelation> = [:back_from_the_dead(a), :single(a), :only_child(a)]
   for age in youngest..=oldest { lines.push(:aged(a, age)) }
 
   for b in Face.all.filter(b => b != a) {

@@ -21,7 +21,11 @@ test "any two lines get an answer that passes its check" {
 
   // The women are interchangeable, and so are the men, so these cover every kind of first line.
   firsts = lines.filter(line => {
-    line is :bond(:blair, _, :celeste | :rex) | :aged(:blair, _) | :back_from_the_dead(:blair)
+    line is :bond(:blair, _, :celeste | :rex)
+      | :aged(:blair, _)
+      | :back_from_the_dead(:blair)
+      | :single(:blair)
+      | :only_child(:blair)
   })
 
   for first in firsts {

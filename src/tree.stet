@@ -28,6 +28,10 @@ pub fn Tree.is_parent(self, parent: Face, child: Face) -> Bool {
   @names(@person(child).mother, parent) or @names(@person(child).father, parent)
 }
 
+fn Tree.is_grandparent(self, a: Face, b: Face) -> Bool {
+  Face.all.any(link => @is_parent(a, link) and @is_parent(link, b))
+}
+
 pub fn Tree.is_married(self, a: Face, b: Face) -> Bool { @names(@person(a).spouse, b) }
 
 pub fn Tree.is_sibling(self, a: Face, b: Face) -> Bool {
@@ -139,7 +143,7 @@ fn Tree.has_bond(self, a: Face, bond: Bond, b: Face) -> Bool {
   match bond {
     :parent => @is_parent(a, b)
     :not_parent => not @is_parent(a, b)
-    :grandparent => Face.all.any(link => @is_parent(a, link) and @is_parent(link, b))
+    :grandparent => @is_grandparent(a, b)
     :sibling => @is_sibling(a, b)
     :twin => @is_twin(a, b)
     :unrelated => not @is_related(a, b)
@@ -150,6 +154,9 @@ fn Tree.has_bond(self, a: Face, bond: Bond, b: Face) -> Bool {
     :older => @age(a) > @age(b)
     :same => @is_same(a, b)
     :seen_together => not @is_same(a, b)
+    :not_grandparent => not @is_grandparent(a, b)
+    :not_sibling => not @is_sibling(a, b)
+    :not_married => not @is_married(a, b)
   }
 }
 
@@ -158,6 +165,8 @@ pub fn Tree.satisfies(self, line: Revelation) -> Bool {
     :bond(a, bond, b) => @has_bond(a, bond, b)
     :aged(face, age) => @age(face) == age
     :back_from_the_dead(face) => Face.all.any(other => other != face and @is_same(face, other))
+    :single(face) => not Face.all.any(other => @is_married(face, other))
+    :only_child(face) => not Face.all.any(other => @is_sibling(face, other))
   }
 }
 
@@ -219,4 +228,16 @@ proof fn ages_fall_along(tree: Tree, chain: [Face]) {
 pub proof fn seen_together_are_two_people(tree: Tree, plot: [Revelation], a: Face, b: Face) {
   require tree.fits(plot), plot.has(:bond(a, :seen_together, b))
   claim tree.leads[Int(a)] != tree.leads[Int(b)]
+}
+
+// In any tree, exactly one of a line and its denial is true, so no plot can have both.
+pub proof fn a_denial_is_the_exact_opposite(a: Face, bond: Bond, denial: Bond, b: Face) {
+  require bond.denial() == denial
+  claim every tree: Tree {
+    tree.satisfies(:bond(a, bond, b)) != tree.satisfies(:bond(a, denial, b))
+  }
+
+  claim every plot: List<Revelation> {
+    if plot.has(:bond(a, bond, b)) and plot.has(:bond(a, denial, b)) { is_impossible(plot) }
+  }
 }

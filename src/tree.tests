@@ -41,6 +41,8 @@ test "each bond holds between just the right faces" {
   expect tree.satisfies(:bond(:blair, :not_parent, :victor))
   expect not tree.satisfies(:bond(:victor, :not_parent, :blair))
   expect tree.satisfies(:aged(:rex, 45)) and not tree.satisfies(:aged(:rex, 46))
+  expect Face.all.filter(face => tree.satisfies(:single(face))) == [:celeste, :rex]
+  expect Face.all.filter(face => not tree.satisfies(:only_child(face))) == [:blair, :rex]
 }
 
 test "twins have the same age and the same parents" {

@@ -1,4 +1,5 @@
 import random
+import ./reading
 import ./revelation
 
 fn clashing(plot: [Revelation]) -> List<Revelation> {
@@ -41,4 +42,23 @@ test "a clash has no line to spare" (seed: u32) {
   for spare in lines {
     expect judge(lines.filter(line => line != spare)) is :possible(_)
   }
+}
+
+fn plot_of(story: Str) -> List<Revelation> { story.split('.').map(line => reading.read(line)) }
+fn is_possible(story: Str) -> Bool { judge(plot_of(story)) is :possible(_) }
+fn all_clash(story: Str) -> Bool { clashing(plot_of(story)) == plot_of(story) }
+
+test "two sons who aren't brothers are one man" {
+  story = "Victor is Rex's father. Victor is Thorne's father. "
+    + each("Rex is an only child", "Rex is not Thorne's brother")
+  expect judge(plot_of(story)) is :possible(tree) and tree.is_same(:rex, :thorne)
+  expect all_clash("{story}. Rex was seen with Thorne")
+}
+
+test "a denial covers a person's other faces, and what only follows from other lines" {
+  expect all_clash("Rex is not married to Blair. Thorne is married to Blair. Rex is really Thorne")
+  expect all_clash("Rex is single. Blair is married to Thorne. Rex is really Thorne")
+  expect all_clash(
+    "Victor is not Blair's grandfather. Victor is Rex's father. Rex is Blair's father"
+  )
 }

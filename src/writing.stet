@@ -54,6 +54,8 @@ fn appeal(line: Revelation) -> F64 {
     :bond(_, :married | :seen_together | :older, _) => 2.0
     :bond(_, :grandparent | :sibling | :unrelated, _) => 0.8
     :bond(_, :twin | :parent_in_law | :step_parent | :not_parent, _) => 0.6
+    :bond(_, :not_grandparent | :not_sibling | :not_married, _) => 0.4
+    :single(_) | :only_child(_) => 2.0
     :aged(_, age) => if age <= 80 { 0.1 } else { 0.02 }
   }
 }

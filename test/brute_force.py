@@ -82,6 +82,8 @@ elder = {pair: same[pair] | parent[pair] for pair in PAIRS}
 for middle, (a, b) in product(FACES, PAIRS):
     elder[a, b] |= elder[a, middle] & elder[middle, b]
 related = {(a, b): for_some_face(lambda x: elder[x, a] & elder[x, b]) for a, b in PAIRS}
+sibling = {(a, b): ~same[a, b] & for_some_face(lambda x: parent[x, a] & parent[x, b]) for a, b in PAIRS}
+grandparent = {(a, b): for_some_face(lambda x: parent[a, x] & parent[x, b]) for a, b in PAIRS}
 
 
 @cache
@@ -93,16 +95,19 @@ def allowing(wedding):
     return allowed
 
 
+@cache
 def satisfying(wording, a, b):
     """The shapes that fit what a line says of blood and identity."""
-    siblings = ~same[a, b] & for_some_face(lambda x: parent[x, a] & parent[x, b])
     return {
         "_ is _'s parent": parent[a, b],
         "_ is not _'s parent": ~parent[a, b],
         "_ is _'s stepparent": ~parent[a, b],
-        "_ is _'s grandparent": for_some_face(lambda x: parent[a, x] & parent[x, b]),
-        "_ is _'s sibling": siblings,
-        "_ is _'s twin": siblings & ~for_some_face(lambda x: parent[x, a] ^ parent[x, b]),
+        "_ is _'s grandparent": grandparent[a, b],
+        "_ is not _'s grandparent": ~grandparent[a, b],
+        "_ is _'s sibling": sibling[a, b],
+        "_ is not _'s sibling": ~sibling[a, b],
+        "_ is an only child": ~for_some_face(lambda x: sibling[a, x]),
+        "_ is _'s twin": sibling[a, b] & ~for_some_face(lambda x: parent[x, a] ^ parent[x, b]),
         "_ is not related to _": ~related[a, b],
         "_ is really _": same[a, b],
         "_ was seen with _": ~same[a, b],
@@ -110,10 +115,15 @@ def satisfying(wording, a, b):
     }.get(wording, EVERY)
 
 
+@cache
 def marrying(wedding, wording, a, b):
     """The shapes in which these couples fit what a line says of marriage."""
     if wording == "_ is married to _":
         return reduce(or_, (same[a, x] & same[y, b] for x, y in wedding), 0)
+    if wording == "_ is not married to _":
+        return ~marrying(wedding, "_ is married to _", a, b)
+    if wording == "_ is single":
+        return ~reduce(or_, (same[a, x] for x, _ in wedding), 0)
     if wording == "_ is _'s parent-in-law":
         return reduce(or_, (parent[a, x] & same[y, b] for x, y in wedding), 0)
     if wording == "_ is _'s stepparent":

@@ -18,7 +18,8 @@ WORDINGS = [
     "{a} is {b}'s sibling", "{a} is {b}'s twin", "{a} is not related to {b}",
     "{a} is married to {b}", "{a} is {b}'s parent-in-law", "{a} is {b}'s stepparent",
     "{a} is older than {b}", "{a} is really {b}", "{a} was seen with {b}", "{a} is {age}",
-    "{a} is back from the dead",
+    "{a} is back from the dead", "{a} is not {b}'s grandparent", "{a} is not {b}'s sibling",
+    "{a} is not married to {b}", "{a} is single", "{a} is an only child",
 ]
 CREDIT = re.compile(r" *(\d+)\. (\w+): +(.*)\.")
 CLOSING = re.compile(r"^(.* slams? the script down\..*|You storm out.*)\n", re.M)
@@ -47,6 +48,11 @@ class Tree:
     def related(self, a, b):
         return bool((self.ancestors(a) | {a}) & (self.ancestors(b) | {b}))
 
+    def siblings(self, person):
+        """The person may be None, as a missing spouse is."""
+        own = self.parents.get(person, set())
+        return {other for other, parents in self.parents.items() if other != person and parents & own}
+
     def check_laws(self):
         assert sorted(face for person in self.age for face in person.split(" = ")) == FACES
         for person, parents in self.parents.items():
@@ -63,7 +69,7 @@ class Tree:
         wording, first, last = parse(line)
         a, b = self.who[first], self.who[last]
         parents, spouse, age = self.parents, self.spouse, self.age
-        siblings = a != b and bool(parents[a] & parents[b])
+        siblings = a in self.siblings(b)
         return {
             "_ is _'s parent": a in parents[b],
             "_ is not _'s parent": a not in parents[b],
@@ -79,6 +85,11 @@ class Tree:
             "_ was seen with _": a != b,
             f"_ is {age[a]}": True,
             "_ is back from the dead": " = " in a,
+            "_ is not _'s grandparent": all(a not in parents[link] for link in parents[b]),
+            "_ is not _'s sibling": not siblings,
+            "_ is not married to _": spouse[a] != b,
+            "_ is single": spouse[a] is None,
+            "_ is an only child": not self.siblings(a),
         }.get(wording, False)
 
 
