@@ -1,8 +1,8 @@
 // The faces that the writers share. Several faces may turn out to be one person.
 
-pub table Sex | parent: Str | child: Str | sibling: Str {
-  woman       | "mother"    | "daughter" | "sister"
-  man         | "father"    | "son"      | "brother"
+pub table Sex | parent: Str | child: Str | sibling: Str | aunt: Str {
+  woman       | "mother"    | "daughter" | "sister"     | "aunt"
+  man         | "father"    | "son"      | "brother"    | "uncle"
 }
 
 // No two titles start with the same letter, so a player can type just the initial. `looks` is the

@@ -3,7 +3,7 @@
 import ./cast { Face, oldest }
 import ./fact { Fact, Tie, holds }
 import ./knowledge { from_one, from_two, is_settled, knows, knows_all, tied }
-import ./premises { castings, facts_through, needs_link, outright }
+import ./premises { castings, needs_link, outright, ways_through }
 import ./revelation { Revelation }
 import ./tree { Tree, descends, lawful, lawful_pair, related }
 
@@ -102,9 +102,9 @@ proof fn facts_make_the_line(tree: Tree, line: Revelation) {
 }
 
 spec fn is_link(tree: Tree, line: Revelation, link: Face) -> Bool {
-  facts_through(:line(line), link) is some(facts)
-    and bears_out(tree, facts[0])
-    and bears_out(tree, facts[facts.size - 1])
+  any facts in ways_through(:line(line), link) {
+    every fact in facts { bears_out(tree, fact) }
+  }
 }
 
 proof fn denials_hold(tree: Tree, facts: [Fact], a: Face, b: Face) {

@@ -1,7 +1,7 @@
 // Puts the argument against a plot into words.
 import ./cast { Face, oldest }
 import ./fact { Fact, Tie }
-import ./premises
+import ./premises { Casting, oldest_child }
 import ./refutation { Deduction, Refutation }
 import ./revelation { Revelation }
 
@@ -16,7 +16,7 @@ pub fn explain(argument: Refutation) -> List<Text> {
   narrate(open, edit sentences)
   sentences.push("{reason(open)}, so someone is {open_role(open.fact)}.")
   for index, casting in premises.castings(open.fact) {
-    sentences.push("Suppose it's {casting.link.title}.")
+    sentences.push("Suppose {supposition(open.fact, casting)}.")
     for sentence in explain_case(cases[index]) { sentences.push("  {sentence}") }
   }
 
@@ -36,6 +36,15 @@ fn explain_case(argument: Refutation) -> List<Text> {
   sentences
 }
 
+// A name is enough, unless one face could be the link in several ways.
+fn supposition(open: Fact, casting: Casting) -> Text {
+  if open is :line(:bond(_, :half_sibling | :sibling_in_law, _)) {
+    casting.facts.map(fact => wording(fact)).join(" and ")
+  } else {
+    "it's {casting.link.title}"
+  }
+}
+
 // Says what a fact's link has to be. The fact must be one that needs a link.
 fn open_role(fact: Fact) -> Text {
   :line(line) = fact else panic("this fact has no link")
@@ -44,6 +53,10 @@ fn open_role(fact: Fact) -> Text {
     :bond(_, :sibling | :twin, _) => "a parent of both"
     :bond(_, :parent_in_law, b) => "the child who married {b.title}"
     :bond(a, :step_parent, _) => "the parent who married {a.title}"
+    :bond(a, :aunt, b) => "the parent of {b.title} who is {a.title}'s sibling"
+    :bond(a, :cousin, b) => "the parent of {a.title} who is {b.title}'s aunt or uncle"
+    :bond(_, :half_sibling, _) => "a parent of just one of them"
+    :bond(_, :sibling_in_law, _) => "the spouse of one who is the other's sibling"
     :back_from_the_dead(face) => "{face.title}'s other face"
     else => panic("this line has no link")
   }
@@ -73,11 +86,26 @@ fn narrate(deduction: Deduction, edit sentences: List<Text>) {
       )
     }
   }
+
+  if age_limit(deduction) is some(sentence) { sentences.push_unique(sentence) }
+}
+
+// Says why a kinship puts a limit on someone's age. Returns none for any other deduction.
+fn age_limit(deduction: Deduction) -> Text? {
+  :at_most(face, age) = deduction.fact else return none
+  kinship = match deduction.ground {
+    :stated(line) if line is not :aged(_, _) => line.sentence()
+    :implied(from) => reason(from)
+    else => return none
+  }
+
+  elder = if age == oldest_child { "parent" } else { "grandparent" }
+  "{kinship}, so {face.title} has a {elder} of {oldest} at most, and is at most {age}."
 }
 
 // Nobody needs to be told that a mother is an ancestor, or that marriage goes both ways.
 fn goes_without_saying(deduction: Deduction) -> Bool {
-  deduction.ground is :implied(_) and deduction.fact is not :at_least(_, _)
+  deduction.ground is :implied(_) and deduction.fact is not :at_least(_, _) | :at_most(_, _)
 }
 
 // Returns the deduction that a reader would give for this one.
@@ -91,7 +119,10 @@ fn source(deduction: Deduction) -> Deduction {
 
 fn reason(deduction: Deduction) -> Text {
   given = source(deduction)
-  if given.ground is :stated(line) { line.sentence() } else { wording(given.fact) }
+  match given.ground {
+    :stated(line) if line is :aged(_, _) or given.fact is not :at_most(_, _) => line.sentence()
+    else => wording(given.fact)
+  }
 }
 
 // Names the law that a single fact breaks.

@@ -45,6 +45,23 @@ test "a denial is set against what it denies" {
     """
 }
 
+test "a limit that a kinship puts on an age is spelled out" {
+  expect why(["Celeste is Blair's aunt", "Blair is 64"]) == """
+    Celeste is Blair's aunt, so Blair has a grandparent of 99 at most, and is at most 63.
+    Blair is 64, but Blair is at most 63.
+    """
+}
+
+test "a case says which way round its link goes" {
+  expect why(["r brother-in-law b", "r single", "b single"]).starts_with("""
+    Rex is Blair's brother-in-law, so someone is the spouse of one who is the other's sibling.
+    Suppose Rex is married to Celeste and Celeste is Blair's sister.
+      Rex is single, but Rex is married to Celeste.
+    Suppose Blair is married to Celeste and Celeste is Rex's sister.
+      Blair is single, but Blair is married to Celeste.
+    """)
+}
+
 test "any clash is explained, and ends in its contradiction" (seed: u32) {
   var rng = random.new(seed)
   plot = rng.sample(revelation.all().filter(line => line is not :aged(_, age) or age % 9 == 0), 8)

@@ -142,6 +142,7 @@ fn combine_ties(a: Face, one: Tie, b: Face, c: Face, other: Tie, d: Face) -> Fac
 fn deny_tie(denial: Revelation, a: Face, tie: Tie, b: Face) -> Fact? {
   match (denial, tie) {
     (:bond(c, :not_married, d), :married) if a == c and b == d => :absurd
+    (:bond(c, :half_sibling, d), :twin) if a == c and b == d => :absurd
     (:single(c), :married) if a == c => :absurd
     (:bond(c, :not_grandparent, d), :parent) if a == c => :tie(b, :not_parent, d)
     (:bond(c, :not_sibling, d), :shares_parent) if a == c and b == d => one_child(a, b)

@@ -29,14 +29,19 @@ pub const help = """
     Delphine is Rex's grandmother      or grandfather, grandson, granddaughter
     Victor is not Blair's grandfather  not a parent of either of her parents
     Blair is Rex's sister              or brother: they share a parent, or both
+    Rex is Blair's half-brother        siblings, and one has an unshared parent
     Rex is not Blair's brother         they share no parent, or are one person
     Rex is an only child               he has no sibling, and needs no parent
     Blair is Celeste's twin            siblings, with the same parents and age
+    Celeste is Blair's aunt            a parent's sister, never by marriage
+    Blair is Victor's niece            or nephew: Victor is her uncle
+    Rex is Blair's cousin              his parent is her parent's sibling
     Rex is not related to Celeste      by blood
     Thorne is married to Blair
     Rex is not married to Blair        though each may have another spouse
     Rex is single                      he has no spouse
     Victor is Rex's father-in-law      the father of Rex's spouse
+    Rex is Blair's brother-in-law      either is married to the other's sibling
     Delphine is Blair's stepmother     her parent's wife, but not her mother
     Victor is older than Rex           or younger
     Delphine is 64
@@ -44,6 +49,6 @@ pub const help = """
     Rex was seen with Victor           two people
     Victor is back from the dead       he's also one of the other faces
   Initials will do, as in: v father b, t married b, r seen v, d 64,
-  r not brother b, r single, r only child.
+  c aunt b, r not brother b, r single, r only child.
   Or type: challenge (or just !), recap, rules, help, quit.
   """

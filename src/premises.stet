@@ -1,9 +1,14 @@
 // Breaks a revelation down into facts. Some hold outright. The rest depend on which face is the
-// line's link: the unnamed third party, such as the parent that two siblings share.
-import ./cast { Face, generation }
+// line's link: the unnamed third party, such as the parent that two siblings share. One of those
+// facts may need a link of its own, as an aunt needs a sibling, and the two of them a parent.
+import ./cast { Face, generation, oldest }
 import ./fact { Fact, all_hold, holds }
 import ./revelation { Bond, Revelation }
 import ./tree { Tree, descends, in_laws_are_unrelated, lawful, lawful_pair, related }
+
+// Nobody older than these has a parent, or a grandparent, in the tree.
+pub const oldest_child = oldest - generation
+const oldest_grandchild = oldest - 2 * generation
 
 // Returns the facts that hold whoever the link is.
 pub fn outright(line: Revelation) -> List<Fact> {
@@ -46,6 +51,22 @@ fn bond_facts(a: Face, bond: Bond, b: Face) -> List<Fact> {
     :same => [:tie(a, :same, b)]
     :seen_together => [:tie(a, :apart, b)]
     :not_grandparent | :not_sibling | :not_married => [whole]
+    :aunt => [
+      :tie(a, :apart, b),
+      :tie(a, :related, b),
+      :at_most(a, oldest_child),
+      :at_most(b, oldest_grandchild),
+      whole,
+    ]
+    :cousin => [
+      :tie(a, :apart, b),
+      :tie(a, :related, b),
+      :at_most(a, oldest_grandchild),
+      :at_most(b, oldest_grandchild),
+      whole,
+    ]
+    :half_sibling => [:line(:bond(a, :sibling, b)), whole]
+    :sibling_in_law => [:tie(a, :apart, b), whole]
   }
 }
 
@@ -61,19 +82,19 @@ pub fn castings(fact: Fact) -> List<Casting> {
   }
 
   claim result.is_empty() == not needs_link(fact)
-  claim every casting in result { facts_through(fact, casting.link) == casting.facts }
+  claim every casting in result { ways_through(fact, casting.link).has(casting.facts) }
 
   var found = List<Casting>()
   for index, link in Face.all {
     invariant every done in Face.all[..index] {
-      if facts_through(fact, done) is some(facts) {
+      every facts in ways_through(fact, done) {
         any casting in found { casting.facts == facts }
       }
     }
 
     invariant found.is_empty() or needs_link(fact)
 
-    if facts_through(fact, link) is some(facts) { found.push(Casting { link, facts }) }
+    for facts in ways_through(fact, link) { found.push(Casting { link, facts }) }
   }
 
   prove every tree: Tree {
@@ -91,10 +112,11 @@ pub fn needs_link(fact: Fact) -> Bool {
   :line(line) = fact else return false
   line is :back_from_the_dead(_)
     | :bond(_, :grandparent | :sibling | :twin | :parent_in_law | :step_parent, _)
+    | :bond(_, :aunt | :cousin | :half_sibling | :sibling_in_law, _)
 }
 
 spec fn is_link(tree: Tree, fact: Fact, link: Face) -> Bool {
-  facts_through(fact, link) is some(facts) and all_hold(tree, facts)
+  any facts in ways_through(fact, link) { all_hold(tree, facts) }
 }
 
 proof fn some_face_is_the_link(tree: Tree, fact: Fact) {
@@ -128,17 +150,30 @@ proof fn some_face_is_the_link(tree: Tree, fact: Fact) {
   }
 }
 
-// Returns none if the fact needs no link, or this face plainly can't be it.
-pub fn facts_through(fact: Fact, link: Face) -> List<Fact>? {
-  :line(line) = fact else return none
+// Returns the facts for each way in which this face could be the link. There's no way if the fact
+// needs no link, or this face plainly can't be it.
+pub fn ways_through(fact: Fact, link: Face) -> List<List<Fact>> {
+  :line(line) = fact else return []
   match line {
-    :bond(a, _, b) if link == a or link == b => none
-    :bond(a, :grandparent, b) => [:tie(a, :parent, link), :tie(link, :parent, b)]
-    :bond(a, :sibling | :twin, b) => [:tie(link, :parent, a), :tie(link, :parent, b)]
-    :bond(a, :parent_in_law, b) => [:tie(a, :parent, link), :tie(link, :married, b)]
-    :bond(a, :step_parent, b) => [:tie(a, :married, link), :tie(link, :parent, b)]
-    :back_from_the_dead(face) if link != face and link.sex == face.sex => [:tie(face, :same, link)]
-    else => none
+    :bond(a, _, b) if link == a or link == b => []
+    :bond(a, :grandparent, b) => [[:tie(a, :parent, link), :tie(link, :parent, b)]]
+    :bond(a, :sibling | :twin, b) => [[:tie(link, :parent, a), :tie(link, :parent, b)]]
+    :bond(a, :parent_in_law, b) => [[:tie(a, :parent, link), :tie(link, :married, b)]]
+    :bond(a, :step_parent, b) => [[:tie(a, :married, link), :tie(link, :parent, b)]]
+    :bond(a, :aunt, b) => [[:tie(link, :parent, b), :line(:bond(a, :sibling, link))]]
+    :bond(a, :cousin, b) => [[:tie(link, :parent, a), :line(:bond(link, :aunt, b))]]
+    :bond(a, :half_sibling, b) => [
+      [:tie(link, :parent, a), :tie(link, :not_parent, b)],
+      [:tie(link, :parent, b), :tie(link, :not_parent, a)],
+    ]
+    :bond(a, :sibling_in_law, b) => [
+      [:tie(a, :married, link), :line(:bond(link, :sibling, b))],
+      [:tie(b, :married, link), :line(:bond(link, :sibling, a))],
+    ]
+    :back_from_the_dead(face) if link != face and link.sex == face.sex => [
+      [:tie(face, :same, link)],
+    ]
+    else => []
   }
 }
 

@@ -28,22 +28,33 @@ const flourishes: List<Text> = [
 
 // Each family of nouns has a word for a woman, for a man and for either. With `is_reversed`, the
 // one whom the noun describes is the bond's second face.
-table Family      | woman: Str        | man: Str        | either: Str     | bond: Bond     | is_reversed: Bool {
-  parents         | "mother"          | "father"        | "parent"        | :parent        | false
-  children        | "daughter"        | "son"           | "child"         | :parent        | true
-  grandparents    | "grandmother"     | "grandfather"   | "grandparent"   | :grandparent   | false
-  grandchildren   | "granddaughter"   | "grandson"      | "grandchild"    | :grandparent   | true
-  stepparents     | "stepmother"      | "stepfather"    | "stepparent"    | :step_parent   | false
-  stepchildren    | "stepdaughter"    | "stepson"       | "stepchild"     | :step_parent   | true
-  parents_in_law  | "mother-in-law"   | "father-in-law" | "parent-in-law" | :parent_in_law | false
-  children_in_law | "daughter-in-law" | "son-in-law"    | "child-in-law"  | :parent_in_law | true
-  siblings        | "sister"          | "brother"       | "sibling"       | :sibling       | false
-  twins           | "twin sister"     | "twin brother"  | "twin"          | :twin          | false
-  spouses         | "wife"            | "husband"       | "spouse"        | :married       | false
+table Family      | woman: Str        | man: Str         | either: Str       | bond: Bond      | is_reversed: Bool {
+  parents         | "mother"          | "father"         | "parent"          | :parent         | false
+  children        | "daughter"        | "son"            | "child"           | :parent         | true
+  grandparents    | "grandmother"     | "grandfather"    | "grandparent"     | :grandparent    | false
+  grandchildren   | "granddaughter"   | "grandson"       | "grandchild"      | :grandparent    | true
+  stepparents     | "stepmother"      | "stepfather"     | "stepparent"      | :step_parent    | false
+  stepchildren    | "stepdaughter"    | "stepson"        | "stepchild"       | :step_parent    | true
+  parents_in_law  | "mother-in-law"   | "father-in-law"  | "parent-in-law"   | :parent_in_law  | false
+  children_in_law | "daughter-in-law" | "son-in-law"     | "child-in-law"    | :parent_in_law  | true
+  siblings        | "sister"          | "brother"        | "sibling"         | :sibling        | false
+  twins           | "twin sister"     | "twin brother"   | "twin"            | :twin           | false
+  spouses         | "wife"            | "husband"        | "spouse"          | :married        | false
+  aunts           | "aunt"            | "uncle"          | "aunt or uncle"   | :aunt           | false
+  nieces          | "niece"           | "nephew"         | "niece or nephew" | :aunt           | true
+  cousins         | "cousin"          | "cousin"         | "cousin"          | :cousin         | false
+  half_siblings   | "half-sister"     | "half-brother"   | "half-sibling"    | :half_sibling   | false
+  siblings_in_law | "sister-in-law"   | "brother-in-law" | "sibling-in-law"  | :sibling_in_law | false
 }
 
 // The nouns that can describe both faces at once.
-const plurals: List<(Str, Bond)> = [("siblings", :sibling), ("twins", :twin)]
+const plurals: List<(Str, Bond)> = [
+  ("siblings", :sibling),
+  ("twins", :twin),
+  ("cousins", :cousin),
+  ("half-siblings", :half_sibling),
+  ("siblings-in-law", :sibling_in_law),
+]
 
 // A line's words, with _ in place of each face and # in place of each number.
 data Outline { wording: Text, faces: List<Face>, numbers: List<Text> }
@@ -65,7 +76,7 @@ fn outline(line: Str) -> Outline {
     }
   }
 
-  Outline { wording: words.join(" "), faces, numbers }
+  Outline { wording: words.join(" ").replace(" half ", " half-"), faces, numbers }
 }
 
 pub fn read(line: Str) -> Revelation {

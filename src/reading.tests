@@ -39,6 +39,11 @@ const nouns: List<(Str, Str, Str, Str)> = [
   ("sister", "brother", "sibling", "Blair is Victor's sister"),
   ("twin sister", "twin brother", "twin", "Blair is Victor's twin"),
   ("wife", "husband", "spouse", "Blair is married to Victor"),
+  ("aunt", "uncle", "aunt or uncle", "Blair is Victor's aunt"),
+  ("niece", "nephew", "niece or nephew", "Victor is Blair's uncle"),
+  ("half-sister", "half-brother", "half-sibling", "Blair is Victor's half-sister"),
+  ("half sister", "half brother", "half sibling", "Blair is Victor's half-sister"),
+  ("sister-in-law", "brother-in-law", "sibling-in-law", "Blair is Victor's sister-in-law"),
 ]
 
 test "every noun keeps its meaning in every word order, and fits only its own sex" {
@@ -98,6 +103,11 @@ test "the other wordings" {
   expect heard("Blair is Rex's wife") == "Blair is married to Rex"
   expect heard("Blair and Rex were seen together") == "Blair was seen with Rex"
   expect heard("Rex and Victor are the same person") == "Rex is really Victor"
+  expect heard("Rex is Blair's secret half brother") == "Rex is Blair's half-brother"
+  expect heard("Rex and Blair are half siblings") == "Rex is Blair's half-brother"
+  expect heard("Rex and Blair are cousins") == "Rex is Blair's cousin"
+  expect heard("Rex's cousin is Blair") == "Blair is Rex's cousin"
+  expect heard("b niece v") == "Victor is Blair's uncle"
   expect heard("r single") == "Rex is single"
   expect heard("r only child") == "Rex is an only child"
   expect heard("d 77") == "Delphine is 77"
@@ -141,6 +151,11 @@ test "denying any other kinship is refused with the list of what can be denied" 
     each(
       "Rex is not Blair's twin",
       "Rex and Blair are not twins",
+      "Rex is not Blair's cousin",
+      "Rex and Blair aren't cousins",
+      "Rex is not Blair's half brother",
+      "r not brother-in-law b",
+      "r not uncle b",
       "r not stepson b",
       "Blair's father-in-law is not Rex",
       "Rex is not single",
@@ -155,6 +170,7 @@ test "a line that can't be used is refused with its reason" {
   ) fails :unknown_wording
   expect read("Rex is Rex's father") fails :same_face_twice
   expect read("Rex is Blair's mother") fails :wrong_sex(:rex, "mother")
+  expect read("r aunt b") fails :wrong_sex(:rex, "aunt")
   expect read(
     each("Rex is 17", "Rex is 100", "Rex is 99999999999999999999")
   ) fails :age_out_of_range

@@ -18,6 +18,10 @@ pub table Bond    | is_mutual: Bool {
   not_grandparent | false
   not_sibling     | true
   not_married     | true
+  aunt            | false
+  cousin          | true
+  half_sibling    | true
+  sibling_in_law  | true
 }
 
 // Returns the bond that says the exact opposite, or none if this one can't be denied.
@@ -68,6 +72,10 @@ fn bond_sentence(first: Face, bond: Bond, second: Face) -> Text {
     :not_grandparent => "{a} is not {b}'s grand{first.sex.parent}"
     :not_sibling => "{a} is not {b}'s {first.sex.sibling}"
     :not_married => "{a} is not married to {b}"
+    :aunt => "{a} is {b}'s {first.sex.aunt}"
+    :cousin => "{a} is {b}'s cousin"
+    :half_sibling => "{a} is {b}'s half-{first.sex.sibling}"
+    :sibling_in_law => "{a} is {b}'s {first.sex.sibling}-in-law"
   }
 }
 
@@ -114,4 +122,18 @@ test "only a mutual bond is repeated by turning it round" {
   expect Revelation.bond(:rex, :older, :blair).find_in(plot) == 0
   expect Revelation.bond(:blair, :older, :rex).find_in(plot) is none
   expect Revelation.bond(:blair, :married, :rex).find_in(plot) == 1
+
+  one_way = Bond.all.filter(
+    bond => Revelation.bond(:rex, bond, :blair).find_in([:bond(:blair, bond, :rex)]) is none
+  )
+  expect one_way == [
+    :parent,
+    :not_parent,
+    :grandparent,
+    :parent_in_law,
+    :step_parent,
+    :older,
+    :not_grandparent,
+    :aunt,
+  ]
 }

@@ -44,6 +44,19 @@ pub fn Tree.is_twin(self, a: Face, b: Face) -> Bool {
     and Face.all.all(parent => @is_parent(parent, a) == @is_parent(parent, b))
 }
 
+fn Tree.is_half_sibling(self, a: Face, b: Face) -> Bool {
+  @is_sibling(a, b) and Face.all.any(parent => @is_parent(parent, a) != @is_parent(parent, b))
+}
+
+// An uncle counts as an aunt.
+fn Tree.is_aunt(self, a: Face, b: Face) -> Bool {
+  Face.all.any(link => @is_sibling(a, link) and @is_parent(link, b))
+}
+
+fn Tree.is_married_to_sibling(self, a: Face, b: Face) -> Bool {
+  Face.all.any(link => @is_married(a, link) and @is_sibling(link, b))
+}
+
 // Whether `face` is `elder` or one of their descendants. Parents are always older in a lawful tree,
 // so the test of ages only serves to end the recursion in an unlawful one.
 pub spec fn descends(tree: Tree, face: Face, elder: Face) -> Bool {
@@ -157,6 +170,10 @@ fn Tree.has_bond(self, a: Face, bond: Bond, b: Face) -> Bool {
     :not_grandparent => not @is_grandparent(a, b)
     :not_sibling => not @is_sibling(a, b)
     :not_married => not @is_married(a, b)
+    :aunt => @is_aunt(a, b)
+    :cousin => Face.all.any(link => @is_parent(link, a) and @is_aunt(link, b))
+    :half_sibling => @is_half_sibling(a, b)
+    :sibling_in_law => @is_married_to_sibling(a, b) or @is_married_to_sibling(b, a)
   }
 }
 

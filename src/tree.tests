@@ -35,6 +35,9 @@ test "each bond holds between just the right faces" {
   expect pairs(tree, :married) == "BT DV TB VD"
   expect pairs(tree, :parent_in_law) == "VT"
   expect pairs(tree, :step_parent) == "DB DR TC"
+  expect pairs(tree, :aunt) == "RC"
+  expect pairs(tree, :sibling_in_law) == "RT TR"
+  expect pairs(tree, :half_sibling) == "" and pairs(tree, :cousin) == ""
   expect pairs(tree, :older) == "BC BD DC RC RD TB TC TD TR VB VC VD VR VT"
   expect pairs(tree, :unrelated) == "BD BT CD CT DB DC DR DT DV RD RT TB TC TD TR TV VD VT"
   expect pairs(tree, :same) == "BB CC DD RR TT VV"
@@ -57,6 +60,20 @@ test "twins have the same age and the same parents" {
   )
   expect tree.fits([:bond(:rex, :sibling, :blair)])
   expect pairs(tree, :twin) == ""
+  expect pairs(tree, :half_sibling) == if tree.is_parent(:delphine, :rex) { "BR RB" } else { "" }
+}
+
+test "one father's children by two sisters are half-siblings and cousins" {
+  var tree = Tree.of_strangers()
+  tree.set(:victor, Person { age: 80 })
+  tree.set(:celeste, Person { age: 50, father: :victor })
+  tree.set(:delphine, Person { age: 52, father: :victor })
+  tree.set(:rex, Person { age: 20, father: :thorne, mother: :celeste })
+  tree.set(:blair, Person { age: 19, father: :thorne, mother: :delphine })
+  expect tree.is_lawful()
+  expect pairs(tree, :half_sibling) == "BR RB"
+  expect pairs(tree, :cousin) == "BR RB"
+  expect pairs(tree, :aunt) == "CB DR"
 }
 
 test "a parent is not also a stepparent" {

@@ -62,3 +62,29 @@ test "a denial covers a person's other faces, and what only follows from other l
     "Victor is not Blair's grandfather. Victor is Rex's father. Rex is Blair's father"
   )
 }
+
+test "an aunt takes three generations, but needn't be the elder" {
+  expect is_possible("Celeste is Blair's aunt. Blair is 63")
+  expect all_clash("Celeste is Blair's aunt. Blair is 64")
+  expect is_possible("Celeste is Blair's aunt. Blair is older than Celeste")
+}
+
+test "cousins take five people" {
+  story = "Rex is Blair's cousin. Celeste is back from the dead"
+  expect is_possible(story)
+  expect all_clash("{story}. Victor is back from the dead")
+}
+
+test "a half-brother is a brother and no twin, but may be a cousin" {
+  expect all_clash("Rex is Blair's half-brother. Rex is Blair's twin")
+  expect all_clash("Rex is Blair's half-brother. Rex is not Blair's brother")
+  expect is_possible("Rex is Blair's half-brother. Rex is Blair's cousin")
+}
+
+test "either of two siblings-in-law may be the married one" {
+  story = "Rex is Blair's brother-in-law. Rex is single"
+  expect judge(plot_of(story)) is :possible(tree)
+    and tree.person(:blair).spouse is some(spouse)
+    and tree.is_sibling(spouse, :rex)
+  expect all_clash("{story}. Blair is single")
+}

@@ -21,7 +21,7 @@ def parse(line):
     faces = re.findall(names, line)
     wording = re.sub(names, "_", line)
     wording = re.sub("sister|brother", "sibling", re.sub("mother|father", "parent", wording))
-    return wording, faces[0], faces[-1]
+    return wording.replace("uncle", "aunt"), faces[0], faces[-1]
 
 
 def bloodline(person, parents):
@@ -108,6 +108,9 @@ def satisfying(wording, a, b):
         "_ is not _'s sibling": ~sibling[a, b],
         "_ is an only child": ~for_some_face(lambda x: sibling[a, x]),
         "_ is _'s twin": sibling[a, b] & ~for_some_face(lambda x: parent[x, a] ^ parent[x, b]),
+        "_ is _'s half-sibling": sibling[a, b] & for_some_face(lambda x: parent[x, a] ^ parent[x, b]),
+        "_ is _'s aunt": for_some_face(lambda x: sibling[a, x] & parent[x, b]),
+        "_ is _'s cousin": reduce(or_, (parent[x, a] & parent[y, b] & sibling[x, y] for x, y in PAIRS)),
         "_ is not related to _": ~related[a, b],
         "_ is really _": same[a, b],
         "_ was seen with _": ~same[a, b],
@@ -126,6 +129,8 @@ def marrying(wedding, wording, a, b):
         return ~reduce(or_, (same[a, x] for x, _ in wedding), 0)
     if wording == "_ is _'s parent-in-law":
         return reduce(or_, (parent[a, x] & same[y, b] for x, y in wedding), 0)
+    if wording == "_ is _'s sibling-in-law":
+        return reduce(or_, (same[a, x] & sibling[y, b] | same[b, x] & sibling[y, a] for x, y in wedding), 0)
     if wording == "_ is _'s stepparent":
         return reduce(or_, (same[a, x] & parent[y, b] for x, y in wedding), 0)
     return EVERY

@@ -19,7 +19,8 @@ WORDINGS = [
     "{a} is married to {b}", "{a} is {b}'s parent-in-law", "{a} is {b}'s stepparent",
     "{a} is older than {b}", "{a} is really {b}", "{a} was seen with {b}", "{a} is {age}",
     "{a} is back from the dead", "{a} is not {b}'s grandparent", "{a} is not {b}'s sibling",
-    "{a} is not married to {b}", "{a} is single", "{a} is an only child",
+    "{a} is not married to {b}", "{a} is single", "{a} is an only child", "{a} is {b}'s cousin",
+    "{a} is {b}'s {aunt}", "{a} is {b}'s half-sibling", "{a} is {b}'s sibling-in-law",
 ]
 CREDIT = re.compile(r" *(\d+)\. (\w+): +(.*)\.")
 CLOSING = re.compile(r"^(.* slams? the script down\..*|You storm out.*)\n", re.M)
@@ -90,6 +91,10 @@ class Tree:
             "_ is not married to _": spouse[a] != b,
             "_ is single": spouse[a] is None,
             "_ is an only child": not self.siblings(a),
+            "_ is _'s aunt": bool(self.siblings(a) & parents[b]),
+            "_ is _'s cousin": any(self.siblings(link) & parents[b] for link in parents[a]),
+            "_ is _'s half-sibling": siblings and parents[a] != parents[b],
+            "_ is _'s sibling-in-law": a in self.siblings(spouse[b]) or b in self.siblings(spouse[a]),
         }.get(wording, False)
 
 
@@ -146,7 +151,8 @@ def check_score(output):
 
 def random_line(rng):
     a, b = rng.sample(FACES, 2)
-    return rng.choice(WORDINGS).format(a=a, b=b, age=rng.randint(18, 99))
+    aunt = "aunt" if a in WOMEN else "uncle"
+    return rng.choice(WORDINGS).format(a=a, b=b, aunt=aunt, age=rng.randint(18, 99))
 
 
 def careless(rng, plot):
