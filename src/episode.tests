@@ -72,7 +72,7 @@ test "a challenge, a quit and the end of input each end with a tree" with scenar
 
 test "every example in the help can be read" {
   examples = guide.help.lines().filter(line => line.starts_with("  "))
-  expect examples.size == 24
+  expect examples.size == 25
   for example in examples { _ = reading.read(example.first_bytes(36)) }
 }
 

@@ -38,7 +38,7 @@ fn explain_case(argument: Refutation) -> List<Text> {
 
 // A name is enough, unless one face could be the link in several ways.
 fn supposition(open: Fact, casting: Casting) -> Text {
-  if open is :line(:bond(_, :half_sibling | :sibling_in_law, _)) {
+  if open is :line(:bond(_, :half_sibling | :sibling_in_law | :related, _)) {
     casting.facts.map(fact => wording(fact)).join(" and ")
   } else {
     "it's {casting.link.title}"
@@ -47,6 +47,7 @@ fn supposition(open: Fact, casting: Casting) -> Text {
 
 // Says what a fact's link has to be. The fact must be one that needs a link.
 fn open_role(fact: Fact) -> Text {
+  if fact is :tie(a, :ancestor, b) { return "{b.title}'s parent on {a.title}'s side" }
   :line(line) = fact else panic("this fact has no link")
   match line {
     :bond(_, :grandparent, _) => "the parent in between"
@@ -57,6 +58,7 @@ fn open_role(fact: Fact) -> Text {
     :bond(a, :cousin, b) => "the parent of {a.title} who is {b.title}'s aunt or uncle"
     :bond(_, :half_sibling, _) => "a parent of just one of them"
     :bond(_, :sibling_in_law, _) => "the spouse of one who is the other's sibling"
+    :bond(_, :related, _) => "the head of their bloodline"
     :back_from_the_dead(face) => "{face.title}'s other face"
     else => panic("this line has no link")
   }

@@ -36,6 +36,7 @@ pub const help = """
     Celeste is Blair's aunt            a parent's sister, never by marriage
     Blair is Victor's niece            or nephew: Victor is her uncle
     Rex is Blair's cousin              his parent is her parent's sibling
+    Rex is related to Blair            by blood, or as two faces of one person
     Rex is not related to Celeste      by blood
     Thorne is married to Blair
     Rex is not married to Blair        though each may have another spouse

@@ -40,7 +40,7 @@ fn bond_facts(a: Face, bond: Bond, b: Face) -> List<Fact> {
   match bond {
     :parent => [:tie(a, :parent, b)]
     :not_parent => [:tie(a, :not_parent, b)]
-    :grandparent => [:gap(a, b, 2 * generation), :tie(a, :ancestor, b), whole]
+    :grandparent => [:gap(a, b, 2 * generation), whole, :tie(a, :ancestor, b)]
     :sibling => [:tie(a, :apart, b), :tie(a, :related, b), whole]
     :twin => [:tie(a, :twin, b), :tie(a, :apart, b), :tie(a, :related, b), whole]
     :unrelated => [:tie(a, :unrelated, b)]
@@ -67,6 +67,7 @@ fn bond_facts(a: Face, bond: Bond, b: Face) -> List<Fact> {
     ]
     :half_sibling => [:line(:bond(a, :sibling, b)), whole]
     :sibling_in_law => [:tie(a, :apart, b), whole]
+    :related => [:tie(a, :related, b), whole]
   }
 }
 
@@ -109,10 +110,10 @@ pub fn castings(fact: Fact) -> List<Casting> {
 }
 
 pub fn needs_link(fact: Fact) -> Bool {
-  :line(line) = fact else return false
+  :line(line) = fact else return fact is :tie(_, :ancestor, _)
   line is :back_from_the_dead(_)
     | :bond(_, :grandparent | :sibling | :twin | :parent_in_law | :step_parent, _)
-    | :bond(_, :aunt | :cousin | :half_sibling | :sibling_in_law, _)
+    | :bond(_, :aunt | :cousin | :half_sibling | :sibling_in_law | :related, _)
 }
 
 spec fn is_link(tree: Tree, fact: Fact, link: Face) -> Bool {
@@ -153,8 +154,21 @@ proof fn some_face_is_the_link(tree: Tree, fact: Fact) {
 // Returns the facts for each way in which this face could be the link. There's no way if the fact
 // needs no link, or this face plainly can't be it.
 pub fn ways_through(fact: Fact, link: Face) -> List<List<Fact>> {
-  :line(line) = fact else return []
+  match fact {
+    // The link is the parent who leads up to the ancestor.
+    :tie(a, :ancestor, b) if link == a => [[:tie(a, :parent, b)]]
+    :tie(a, :ancestor, b) if link != b => [[:tie(link, :parent, b), :tie(a, :ancestor, link)]]
+    :line(line) => line_through(line, link)
+    else => []
+  }
+}
+
+fn line_through(line: Revelation, link: Face) -> List<List<Fact>> {
   match line {
+    // The link is the one from whom both descend, who may be either of them, or both.
+    :bond(a, :related, b) if link == a => [[:tie(a, :ancestor, b)], [:tie(a, :same, b)]]
+    :bond(a, :related, b) if link == b => [[:tie(b, :ancestor, a)]]
+    :bond(a, :related, b) => [[:tie(link, :ancestor, a), :tie(link, :ancestor, b)]]
     :bond(a, _, b) if link == a or link == b => []
     :bond(a, :grandparent, b) => [[:tie(a, :parent, link), :tie(link, :parent, b)]]
     :bond(a, :sibling | :twin, b) => [[:tie(link, :parent, a), :tie(link, :parent, b)]]

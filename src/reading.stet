@@ -118,7 +118,9 @@ fn about_two(wording: Str, a: Face, b: Face) -> Revelation {
       :bond(a, :not_married, b)
     "_ is older than _" | "_ older _" => :bond(a, :older, b)
     "_ is younger than _" | "_ younger _" => :bond(b, :older, a)
-    "_ is not related to _" | "_ and _ are not related" | "_ unrelated _" => :bond(a, :unrelated, b)
+    "_ is related to _" | "_ and _ are related" | "_ related _" => :bond(a, :related, b)
+    "_ is not related to _" | "_ and _ are not related" | "_ not related _" | "_ unrelated _" =>
+      :bond(a, :unrelated, b)
     else => by_noun(wording, a, b)
   }
 }

@@ -108,6 +108,9 @@ test "the other wordings" {
   expect heard("Rex and Blair are cousins") == "Rex is Blair's cousin"
   expect heard("Rex's cousin is Blair") == "Blair is Rex's cousin"
   expect heard("b niece v") == "Victor is Blair's uncle"
+  expect heard("Rex and Blair are related") == "Rex is related to Blair"
+  expect heard("r related b") == "Rex is related to Blair"
+  expect heard("r not related b") == "Rex is not related to Blair"
   expect heard("r single") == "Rex is single"
   expect heard("r only child") == "Rex is an only child"
   expect heard("d 77") == "Delphine is 77"

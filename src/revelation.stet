@@ -22,6 +22,7 @@ pub table Bond    | is_mutual: Bool {
   cousin          | true
   half_sibling    | true
   sibling_in_law  | true
+  related         | true
 }
 
 // Returns the bond that says the exact opposite, or none if this one can't be denied.
@@ -31,6 +32,7 @@ pub fn Bond.denial(self) -> Bond? {
     :grandparent => :not_grandparent
     :sibling => :not_sibling
     :married => :not_married
+    :related => :unrelated
     :same => :seen_together
     else => none
   }
@@ -76,6 +78,7 @@ fn bond_sentence(first: Face, bond: Bond, second: Face) -> Text {
     :cousin => "{a} is {b}'s cousin"
     :half_sibling => "{a} is {b}'s half-{first.sex.sibling}"
     :sibling_in_law => "{a} is {b}'s {first.sex.sibling}-in-law"
+    :related => "{a} is related to {b}"
   }
 }
 

@@ -174,6 +174,7 @@ fn Tree.has_bond(self, a: Face, bond: Bond, b: Face) -> Bool {
     :cousin => Face.all.any(link => @is_parent(link, a) and @is_aunt(link, b))
     :half_sibling => @is_half_sibling(a, b)
     :sibling_in_law => @is_married_to_sibling(a, b) or @is_married_to_sibling(b, a)
+    :related => @is_related(a, b)
   }
 }
 

@@ -88,3 +88,13 @@ test "either of two siblings-in-law may be the married one" {
     and tree.is_sibling(spouse, :rex)
   expect all_clash("{story}. Blair is single")
 }
+
+test "relatives can't marry, but may be one person" {
+  expect all_clash("Rex is related to Blair. Rex is married to Blair")
+  expect is_possible("Rex is related to Thorne. Rex is really Thorne")
+}
+
+test "a line clashes with its denial" {
+  words = each("father", "grandson", "brother", "married", "related")
+  expect all_clash("r {words} t. r not {words} t")
+}

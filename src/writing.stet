@@ -55,7 +55,7 @@ fn appeal(line: Revelation) -> F64 {
     :bond(_, :grandparent | :sibling | :unrelated, _) => 0.8
     :bond(_, :twin | :parent_in_law | :step_parent | :not_parent, _) => 0.6
     :bond(_, :not_grandparent | :not_sibling | :not_married, _) => 0.4
-    :bond(_, :aunt | :cousin | :half_sibling | :sibling_in_law, _) => 0.4
+    :bond(_, :aunt | :cousin | :half_sibling | :sibling_in_law | :related, _) => 0.4
     :single(_) | :only_child(_) => 2.0
     :aged(_, age) => if age <= 80 { 0.1 } else { 0.02 }
   }

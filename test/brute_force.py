@@ -111,6 +111,7 @@ def satisfying(wording, a, b):
         "_ is _'s half-sibling": sibling[a, b] & for_some_face(lambda x: parent[x, a] ^ parent[x, b]),
         "_ is _'s aunt": for_some_face(lambda x: sibling[a, x] & parent[x, b]),
         "_ is _'s cousin": reduce(or_, (parent[x, a] & parent[y, b] & sibling[x, y] for x, y in PAIRS)),
+        "_ is related to _": related[a, b],
         "_ is not related to _": ~related[a, b],
         "_ is really _": same[a, b],
         "_ was seen with _": ~same[a, b],

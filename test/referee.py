@@ -21,6 +21,7 @@ WORDINGS = [
     "{a} is back from the dead", "{a} is not {b}'s grandparent", "{a} is not {b}'s sibling",
     "{a} is not married to {b}", "{a} is single", "{a} is an only child", "{a} is {b}'s cousin",
     "{a} is {b}'s {aunt}", "{a} is {b}'s half-sibling", "{a} is {b}'s sibling-in-law",
+    "{a} is related to {b}",
 ]
 CREDIT = re.compile(r" *(\d+)\. (\w+): +(.*)\.")
 CLOSING = re.compile(r"^(.* slams? the script down\..*|You storm out.*)\n", re.M)
@@ -77,6 +78,7 @@ class Tree:
             "_ is _'s grandparent": any(a in parents[link] for link in parents[b]),
             "_ is _'s sibling": siblings,
             "_ is _'s twin": siblings and parents[a] == parents[b] and age[a] == age[b],
+            "_ is related to _": self.related(a, b),
             "_ is not related to _": not self.related(a, b),
             "_ is married to _": spouse[a] == b,
             "_ is _'s parent-in-law": a in parents.get(spouse[b], ()),
