@@ -163,5 +163,6 @@ fn tie_wording(a: Face, tie: Tie, b: Face) -> Text {
     :married => Revelation.bond(a, :married, b).sentence()
     :twin => Revelation.bond(a, :twin, b).sentence()
     :shares_parent => "{a.title} shares a parent with {b.title}"
+    :collateral => "neither of {a.title} and {b.title} descends from the other"
   }
 }

@@ -16,6 +16,7 @@ pub table Tie   | is_mutual: Bool {
   married       | true
   twin          | true
   shares_parent | true
+  collateral    | true
 }
 
 // The rules only add to a number that's within a lifetime, since a larger one has already doomed
@@ -45,6 +46,7 @@ pub spec fn holds(tree: Tree, fact: Fact) -> Bool {
     :tie(a, :shares_parent, b) => any parent: Face {
       tree.is_parent(parent, a) and tree.is_parent(parent, b)
     }
+    :tie(a, :collateral, b) => not descends(tree, a, b) and not descends(tree, b, a)
     :gap(a, b, years) => tree.age(a) >= tree.age(b) + years
     :at_least(face, age) => tree.age(face) >= age
     :at_most(face, age) => tree.age(face) <= age
@@ -122,7 +124,8 @@ fn combine_ties(a: Face, one: Tie, b: Face, c: Face, other: Tie, d: Face) -> Fac
   }
 
   match (one, other) {
-    (:parent, :not_parent) | (:related, :unrelated) if a == c and b == d => :absurd
+    (:parent, :not_parent) | (:related, :unrelated) | (:same | :ancestor, :collateral)
+      if a == c and b == d => :absurd
     (:same, :apart | :unrelated | :married | :twin) if (a, b) == (c, d) or (a, b) == (d, c) =>
       :absurd
     (:same, _) if a == c => :tie(b, other, d)
@@ -164,6 +167,30 @@ fn denies(denial: Revelation, a: Face, bond: Bond, b: Face) -> Bool {
     (:only_child(c), :sibling | :twin) => a == c or b == c
     else => false
   }
+}
+
+pub type Topic = identity | ages | descent | blood | household | other
+
+// Two facts only combine if they have the same topic, or one is about identity.
+pub fn Fact.topic(self) -> Topic {
+  match self {
+    :tie(_, :same, _) => :identity
+    :gap(_, _, _) | :at_least(_, _) | :at_most(_, _) => :ages
+    :tie(_, :ancestor | :collateral, _) => :descent
+    :tie(_, :related | :unrelated, _) => :blood
+    :tie(_, :apart, _) | :line(:bond(_, :related | :aunt | :cousin, _)) | :absurd => :other
+    :tie(_, _, _) | :line(_) => :household
+  }
+}
+
+pub fn Topic.bears_on(self, other: Topic) -> Bool {
+  claim every first: Fact, second: Fact {
+    if not result and first.topic() == self and second.topic() == other {
+      combine(first, second) is none and combine(second, first) is none
+    }
+  }
+
+  self == other or self is :identity or other is :identity
 }
 
 // Whether the other fact adds nothing to this one.

@@ -92,11 +92,15 @@ fn judge_in_order(plot: [Revelation]) -> Verdict {
   claim is_right(result, plot)
   claim if result is :impossible(clash) { pinpoints(clash, plot) }
 
+  var latest = Tree.of_strangers()
   for size in 1..plot.size {
     invariant every shorter in 1..size { not is_impossible(plot[..shorter]) }
 
-    verdict = judge(plot[..size])
-    if verdict is :impossible(_) { return verdict }
+    if latest.fits(plot[..size]) { continue }
+    match judge(plot[..size]) {
+      :possible(tree) => latest = tree
+      :impossible(clash) => return :impossible(clash)
+    }
   }
 
   judge(plot)

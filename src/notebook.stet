@@ -1,19 +1,23 @@
 // The solver's working: the facts so far, and all that the rules make of them.
 import ./assembly
 import ./completeness { has_link, mirrors }
-import ./fact { Fact, combine, implied_by }
+import ./fact { Fact, Topic, combine, implied_by }
+import ./index { Index }
 import ./knowledge {
   facts_run_out, has_combined, has_no_repeat, is_studied, knows, knows_all, most_facts, still_knows,
 }
 import ./premises
 import ./refutation { Deduction, Ground }
 import ./revelation { Revelation }
+import ./suspicion { Suspicion }
 import ./tree { Tree }
 
 // The entries are a queue, so short arguments are found before long ones. Those before `studied`
 // have been combined with each other.
 pub type Notebook {
   entries: List<Frozen<Deduction>> = [],
+  topics: List<Topic> = [],
+  index: Index = Index.new(),
   studied: Size = 0,
   pub readonly plot: ProofOnly<List<Revelation>>,
   pub readonly supposed: ProofOnly<List<Fact>> = proof_only([]),
@@ -22,6 +26,11 @@ pub type Notebook {
   claim every entry in @entries { entry.follows(@plot, @supposed) }
   // No rule has been left untried on the entries that have been studied.
   claim @studied <= @entries.size and is_studied(@entries.map(entry => entry.fact), @studied)
+  // The topics and the index are only there for speed, and are never stale.
+  claim @topics == @entries.map(entry => entry.fact.topic())
+  claim every fact: Fact {
+    @index.covers(fact) == any entry in @entries { entry.fact.covers(fact) }
+  }
   // No fact is noted twice, which is why the study ends.
   claim has_no_repeat(@entries.map(entry => entry.fact))
 
@@ -62,7 +71,7 @@ pub fn Notebook.suppose(edit self, facts: [Fact]) {
 pub fn Notebook.knows(self, fact: Fact) -> Bool {
   claim result == knows(@facts(), fact)
 
-  fact.is_trivial() or @entries.any(entry => entry.fact.covers(fact))
+  fact.is_trivial() or @index.covers(fact)
 }
 
 fn Notebook.note(edit self, fact: Fact, take ground: Ground) {
@@ -78,7 +87,12 @@ fn Notebook.note(edit self, fact: Fact, take ground: Ground) {
 
   claim knows(@facts(), fact) and @remembers(old self)
 
-  if not @knows(fact) { @entries.push(Frozen.of(Deduction { fact, ground })) }
+  if not @knows(fact) {
+    @entries.push(Frozen.of(Deduction { fact, ground }))
+    @topics.push(fact.topic())
+    @index.add(fact)
+  }
+
   proof still_knows((old self).facts(), @entries.map(entry => entry.fact), @studied)
 }
 
@@ -95,6 +109,7 @@ pub fn Notebook.study_next(edit self) -> Frozen<Deduction>? {
 
   proof facts_run_out(@facts())
   entry = @entries[@studied]
+  topic = @topics[@studied]
   first_new = @entries.size
   for fact in implied_by(entry.fact) { @note(fact, :implied(entry)) }
   for index in 0..@studied {
@@ -103,6 +118,7 @@ pub fn Notebook.study_next(edit self) -> Frozen<Deduction>? {
       has_combined(@facts(), entry.fact, done) and has_combined(@facts(), done, entry.fact)
     }
 
+    if not topic.bears_on(@topics[index]) { continue }
     if combine(entry.fact, @entries[index].fact) is some(fact) {
       @note(fact, :combined(entry, @entries[index]))
     }
@@ -116,15 +132,25 @@ pub fn Notebook.study_next(edit self) -> Frozen<Deduction>? {
   @entries[first_new..].first_where(new => new.fact is :absurd)
 }
 
-// Returns an entry whose link is still to be cast.
-pub fn Notebook.loose_end(self) -> Frozen<Deduction>? {
+// Returns the most urgent entry whose link is still to be cast.
+pub fn Notebook.loose_end(self, suspicion: Suspicion) -> Frozen<Deduction>? {
   claim if result is some(open) {
     open.follows(@plot, @supposed) and not has_link(@facts(), open.fact)
   } else {
     every fact in @facts() { has_link(@facts(), fact) }
   }
 
-  @entries.first_where(entry => @lacks_link(entry.fact))
+  var chosen: Frozen<Deduction>? = none, highest = 0.0
+  for entry in @entries {
+    if not premises.needs_link(entry.fact) { continue }
+    urgency = suspicion.urgency(entry)
+    if (chosen is none or urgency > highest) and @lacks_link(entry.fact) {
+      chosen = entry
+      highest = urgency
+    }
+  }
+
+  chosen
 }
 
 fn Notebook.lacks_link(self, open: Fact) -> Bool {

@@ -168,7 +168,9 @@ fn line_through(line: Revelation, link: Face) -> List<List<Fact>> {
     // The link is the one from whom both descend, who may be either of them, or both.
     :bond(a, :related, b) if link == a => [[:tie(a, :ancestor, b)], [:tie(a, :same, b)]]
     :bond(a, :related, b) if link == b => [[:tie(b, :ancestor, a)]]
-    :bond(a, :related, b) => [[:tie(link, :ancestor, a), :tie(link, :ancestor, b)]]
+    :bond(a, :related, b) => [
+      [:tie(link, :ancestor, a), :tie(link, :ancestor, b), :tie(a, :collateral, b)],
+    ]
     :bond(a, _, b) if link == a or link == b => []
     :bond(a, :grandparent, b) => [[:tie(a, :parent, link), :tie(link, :parent, b)]]
     :bond(a, :sibling | :twin, b) => [[:tie(link, :parent, a), :tie(link, :parent, b)]]

@@ -5,7 +5,7 @@ import random { Rng }
 import ./revelation { Revelation }
 import ./solver { Effort }
 import ./tree { Tree, is_impossible }
-import ./verdict { Verdict, is_right, judge, judge_within }
+import ./verdict { Verdict, is_right, judge_fully, judge_within }
 import ./writing { clashes_with_one, is_left }
 
 // `diligence` is the solver's steps for each line of a plot that's being checked. `subtlety` is the
@@ -126,7 +126,7 @@ fn Rival.write(edit self, plot: [Revelation]) -> Revelation {
   }
 
   prove if pitches.is_empty() { is_impossible(plot[..plot.size - 1]) }
-  wanted = match judge(plot) {
+  wanted = match judge_fully(plot) {
     :possible(_) if @rng.chance(plant_chance(plot)) => writing.plant(plot, pitches, @rank.subtlety)
     :possible(tree) if @rng.chance(twist_chance) => writing.twist(plot, tree, pitches)
     :possible(_) => none
@@ -136,6 +136,6 @@ fn Rival.write(edit self, plot: [Revelation]) -> Revelation {
 
   // At most one line before this was impossible, so nearly all of the ages are still unsaid.
   line = wanted else writing.safest(plot, pitches) else panic("no line is left")
-  @belief = judge(plot + [line])
+  @belief = judge_fully(plot + [line])
   line
 }

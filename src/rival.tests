@@ -1,4 +1,5 @@
 import ./reading
+import ./verdict { judge }
 
 fn script(lines: [Str]) -> List<Revelation> { lines.map(line => reading.read(line)) }
 

@@ -6,6 +6,7 @@ import ./notebook { Notebook }
 import ./premises
 import ./refutation { Refutation }
 import ./revelation { Revelation }
+import ./suspicion { Suspicion }
 import ./tree { Tree }
 
 pub type Answer = found(Tree) | refuted(Refutation)
@@ -28,11 +29,16 @@ pub fn solve(plot: [Revelation], allowed: Effort) -> Answer? {
   claim if allowed is :unlimited { result is not none }
 
   newest_first = plot.reversed()  // The last line is the likeliest to be at fault.
-  var effort = allowed
-  search(newest_first, Notebook.new(newest_first), edit effort)
+  var effort = allowed, suspicion = Suspicion.new()
+  search(newest_first, Notebook.new(newest_first), edit effort, edit suspicion)
 }
 
-fn search(plot: [Revelation], take notes: Notebook, edit effort: Effort) -> Answer? {
+fn search(
+  plot: [Revelation],
+  take notes: Notebook,
+  edit effort: Effort,
+  edit suspicion: Suspicion,
+) -> Answer? {
   proved require notes.plot == plot and not knows(notes.facts(), :absurd)
   proved require every line in plot { knows_all(notes.facts(), premises.outright(line)) }
   claim if result is some(:found(tree)) { tree.fits(plot) }
@@ -47,7 +53,7 @@ fn search(plot: [Revelation], take notes: Notebook, edit effort: Effort) -> Answ
     if notes.study_next() is some(contradiction) { return :refuted(:absurd(contradiction)) }
   }
 
-  open = notes.loose_end() else {
+  open = notes.loose_end(suspicion) else {
     tree = notes.tree()
     proof mirror_fits(tree, notes.facts(), plot)
     return :found(tree)
@@ -63,7 +69,7 @@ fn search(plot: [Revelation], take notes: Notebook, edit effort: Effort) -> Answ
 
     var trial = notes
     trial.suppose(casting.facts)
-    answer = try search(plot, trial, edit effort)
+    answer = try search(plot, trial, edit effort, edit suspicion)
 
     // If the argument didn't need this casting, the trouble is elsewhere, and no other will help.
     :refuted(argument) = answer else return answer
@@ -71,5 +77,6 @@ fn search(plot: [Revelation], take notes: Notebook, edit effort: Effort) -> Answ
     cases.push(argument)
   }
 
+  suspicion.blame(open.fact)
   :refuted(:whoever_links(open, cases))
 }

@@ -83,6 +83,7 @@ pub fn judge(plot: [Revelation]) -> Verdict {
   verdict
 }
 
-fn judge_fully(plot: [Revelation]) -> Verdict {
+// Decides the plot without paring a clash down, which is most of the work on a hard one.
+pub fn judge_fully(plot: [Revelation]) -> Verdict {
   judge_within(plot, :unlimited) else panic("unlimited effort ran out")
 }

@@ -2,11 +2,16 @@
 import random { Rng }
 import ./cast { Age }
 import ./revelation { Revelation }
+import ./solver { Effort }
 import ./tree { Tree, is_impossible }
-import ./verdict { Clash, judge, judge_within }
+import ./verdict { Clash, judge, judge_fully, judge_within }
 
 // How many ideas to try for a line of some special kind, before settling for a plain one.
 const patience = 80
+
+// A clash among cousins can take long to find, and longer to pare down. So a line is only
+// considered for a plant if this much effort finds a fair argument against it.
+const plant_effort: Effort = :steps(2000)
 
 // Whether a writer could still say this line.
 pub spec fn is_left(plot: [Revelation], line: Revelation) -> Bool {
@@ -95,7 +100,9 @@ pub fn plant(plot: [Revelation], pitches: [Revelation], subtlety: Size) -> Revel
   }
 
   pitches.first_items(patience).first_where(line => {
-    judge(plot + [line]) is :impossible(clash)
+    judge_within(plot + [line], plant_effort) is some(:impossible(rough))
+      and is_fair(rough)
+      and judge(plot + [line]) is :impossible(clash)
       and clash.lines.size >= subtlety
       and is_fair(clash)
       and not is_blunt(plot, line)
@@ -115,7 +122,19 @@ pub fn cover_up(plot: [Revelation], pitches: [Revelation]) -> Revelation? {
 
 // Whether the line clashes with some single line of the plot.
 pub fn is_blunt(plot: [Revelation], line: Revelation) -> Bool {
-  plot.any(earlier => not is_possible([earlier, line]))
+  claim result == clashes_with_one(plot, line)
+
+  // A tree that was found for one pair usually does for many others.
+  var trees = List<Tree>()
+  for earlier in plot {
+    invariant every tree in trees { tree.fits([line]) }
+
+    if trees.any(tree => tree.satisfies(earlier)) { continue }
+    :possible(tree) = judge_fully([earlier, line]) else return true
+    trees.push(tree)
+  }
+
+  false
 }
 
 // An argument with cases inside its cases is too much to ask of a player.
