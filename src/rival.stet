@@ -127,7 +127,8 @@ fn Rival.write(edit self, plot: [Revelation]) -> Revelation {
 
   prove if pitches.is_empty() { is_impossible(plot[..plot.size - 1]) }
   wanted = match judge_fully(plot) {
-    :possible(_) if @rng.chance(plant_chance(plot)) => writing.plant(plot, pitches, @rank.subtlety)
+    :possible(tree) if @rng.chance(plant_chance(plot)) =>
+      writing.plant(plot, writing.pitch_plants(plot, tree, edit @rng), @rank.subtlety)
     :possible(tree) if @rng.chance(twist_chance) => writing.twist(plot, tree, pitches)
     :possible(_) => none
     // It was fooled, so it keeps a straight face and carries on from the plot that it knew.

@@ -119,3 +119,57 @@ test "a rival with no honest line left doesn't flatly contradict the plot, foole
   var rival = Rival.new(:intern, each(0..3))
   expect not writing.is_blunt(plot, rival.write(plot))
 }
+
+// Stands for every line of the same kind.
+fn kind_of(line: Revelation) -> Revelation {
+  match line {
+    :bond(_, bond, _) => :bond(:rex, bond, :victor)
+    :aged(_, _) => :aged(:rex, 30)
+    :back_from_the_dead(_) => :back_from_the_dead(:rex)
+    :single(_) => :single(:rex)
+    :only_child(_) => :only_child(:rex)
+  }
+}
+
+test "every kind of line is written both honestly and as a plant, parenthood and identity most" {
+  set_time_limit(120s)
+  rank = each(Rank.veteran, Rank.showrunner)  // The Intern writes as the Veteran does.
+  var honest = List<Revelation>(), planted = List<Revelation>()
+  for seed in 0..300 {
+    var rival = Rival.new(rank, seed), plot = List<Revelation>()
+    while rival.belief is :possible(_) {
+      line = rival.write(plot)
+      plot.push(line)
+      if rival.belief is :possible(_) {
+        honest.push(kind_of(line))
+      } else {
+        planted.push(kind_of(line))
+      }
+    }
+  }
+
+  for kind in Set.of(revelation.all().map(line => kind_of(line))) {
+    expect 0 < planted.count(line => line == kind) < honest.count(line => line == kind)
+  }
+
+  heart = honest.count(
+    line => line is :bond(_, :parent | :same | :seen_together, _) | :back_from_the_dead(_)
+  )
+  expect 4 * heart > honest.size
+}
+
+test "the higher the rank, the more plants it sees through" {
+  var rng = random.new(1), broken = List<List<Revelation>>()
+  for round in 0..100 {
+    var plot = List<Revelation>()
+    for _ in 0..3 + round % 8 {
+      plot.push(writing.honest(plot, writing.pitch(plot, edit rng)) else panic("out of lines"))
+    }
+
+    plot.push(writing.plant(plot, writing.pitch(plot, edit rng, :plant), 3) else continue)
+    broken.push(plot)
+  }
+
+  caught = Rank.all.map(rank => broken.count(plot => Rival.new(rank, 0).opinion(plot) is :broken))
+  expect 0 < caught[0] < caught[1] < caught[2] < broken.size
+}

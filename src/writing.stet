@@ -24,9 +24,11 @@ pub spec fn clashes_with_one(plot: [Revelation], line: Revelation) -> Bool {
   any earlier in plot { is_impossible([earlier, line]) }
 }
 
+pub type Aim = honest | plant
+
 // Returns every line that hasn't been said, in a random order that favors the dramatic ones. Honest
 // lines and plants both come from here, so that the kind of a line gives little away.
-pub fn pitch(plot: [Revelation], edit rng: Rng) -> List<Revelation> {
+pub fn pitch(plot: [Revelation], edit rng: Rng, aim: Aim = :honest) -> List<Revelation> {
   claim every line in result { line.find_in(plot) is none }
   claim every line: Revelation {
     if is_left(plot, line) { result.has(line) }
@@ -44,7 +46,8 @@ pub fn pitch(plot: [Revelation], edit rng: Rng) -> List<Revelation> {
     }
 
     if line.find_in(plot) is none {
-      ranked.push((-(1.0 - rng.float()).ln() / appeal(line), line))
+      weight = if aim is :plant { appeal(line) * handicap(line) } else { appeal(line) }
+      ranked.push((-(1.0 - rng.float()).ln() / weight, line))
     }
   }
 
@@ -64,6 +67,25 @@ fn appeal(line: Revelation) -> F64 {
     :single(_) | :only_child(_) => 2.0
     :aged(_, age) => if age <= 80 { 0.1 } else { 0.02 }
   }
+}
+
+// Some kinds of line can seldom break a plot. They're favored when they can, or a player would
+// learn to trust them.
+fn handicap(line: Revelation) -> F64 {
+  match line {
+    :bond(_, :not_grandparent | :not_sibling | :not_married, _) => 25.0
+    :bond(_, :not_parent | :seen_together | :sibling_in_law | :related, _) => 7.0
+    :bond(_, :cousin, _) | :single(_) | :only_child(_) => 5.0
+    :bond(_, :aunt | :half_sibling, _) => 2.0
+    else => 1.0
+  }
+}
+
+// Returns the lines to try as a plant. One that the tree satisfies can't break the plot.
+pub fn pitch_plants(plot: [Revelation], tree: Tree, edit rng: Rng) -> List<Revelation> {
+  claim every line in result { line.find_in(plot) is none }
+
+  pitch(plot, edit rng, :plant).filter(line => not tree.satisfies(line))
 }
 
 // Returns the first pitch that keeps the plot possible.

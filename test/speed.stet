@@ -40,7 +40,7 @@ fn time_reply(plot: [Revelation], edit rng: Rng) {
   pitches = writing.pitch(plot, edit rng)
   within_a_second("a reply", plot, () => {
     wanted = match judge_fully(plot) {
-      :possible(_) => writing.plant(plot, pitches, 4)
+      :possible(tree) => writing.plant(plot, writing.pitch_plants(plot, tree, edit rng), 4)
       :impossible(_) => writing.cover_up(plot, pitches)
     }
 
