@@ -4,12 +4,39 @@ import ./fact { Fact, Tie }
 import ./premises { Casting, oldest_child }
 import ./refutation { Deduction, Refutation }
 import ./revelation { Revelation }
+import ./verdict { Clash }
 
 // Returns the argument as sentences, with each case of it indented. Cases within cases can run to
-// hundreds of lines, so those are only summed up.
-pub fn explain(argument: Refutation) -> List<Text> {
-  proved require argument.keeps_rules()
+// hundreds of lines, so those are only summed up, after a word on what the distant kinships take.
+pub fn explain(clash: Clash) -> List<Text> {
+  proved require clash.argument.keeps_rules()
   claim never panics except ["deep recursion"]
+
+  var demands = List<Text>()
+  if clash.argument.has_cases_within_cases() {
+    for line in clash.lines {
+      if demand(line) is some(sentence) { demands.push_unique(sentence) }
+    }
+  }
+
+  demands + argue(clash.argument)
+}
+
+// Says what a line takes, if that's more than one third party.
+fn demand(line: Revelation) -> Text? {
+  :bond(a, bond, _) = line else return none
+  match bond {
+    :aunt => "An {a.sex.aunt} takes four people: the pair, a parent and a grandparent."
+    :cousin => "Cousins take five people: the pair, a parent each, and a shared grandparent."
+    :half_sibling => "Half-siblings take four people: the pair, a shared parent and one that isn't."
+    :sibling_in_law => "Siblings-in-law take four people: a couple, a sibling and a shared parent."
+    :related => "Relatives are one person, or are joined by an unbroken line of parents."
+    else => none
+  }
+}
+
+fn argue(argument: Refutation) -> List<Text> {
+  proved require argument.keeps_rules()
 
   :whoever_links(open, cases) = argument else return explain_case(argument)
   var sentences = List<Text>()
@@ -38,10 +65,13 @@ fn explain_case(argument: Refutation) -> List<Text> {
 
 // A name is enough, unless one face could be the link in several ways.
 fn supposition(open: Fact, casting: Casting) -> Text {
-  if open is :line(:bond(_, :half_sibling | :sibling_in_law | :related, _)) {
+  link = casting.link
+  if open is :line(:bond(a, :related, b)) and link != a and link != b {
+    "both descend from {link.title}, and neither from the other"
+  } else if open is :line(:bond(_, :half_sibling | :sibling_in_law | :related, _)) {
     casting.facts.map(fact => wording(fact)).join(" and ")
   } else {
-    "it's {casting.link.title}"
+    "it's {link.title}"
   }
 }
 

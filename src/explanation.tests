@@ -5,7 +5,7 @@ import ./verdict
 
 fn why(script: [Str]) -> Text {
   :impossible(clash) = verdict.judge(script.map(line => reading.read(line))) else return "no clash"
-  explain(clash.argument).join("\n")
+  explain(clash).join("\n")
 }
 
 test "a chain of deductions is told in order" {
@@ -62,11 +62,33 @@ test "a case says which way round its link goes" {
     """)
 }
 
+test "a kinship is still explained if the cases about it are only summed up" {
+  expect why(["r cousin b", "c back", "v back"]) == """
+    Cousins take five people: the pair, a parent each, and a shared grandparent.
+    Victor is back from the dead, so someone is Victor's other face.
+    Suppose it's Rex.
+      Celeste is back from the dead, but every choice for Celeste's other face ends in a clash.
+    Suppose it's Thorne.
+      Celeste is back from the dead, but every choice for Celeste's other face ends in a clash.
+    """
+}
+
+test "each way of being related gets a case" {
+  expect why(["r related b", "r 90", "b 90"]).starts_with("""
+    Rex is related to Blair, so someone is the head of their bloodline.
+    Suppose Blair is Rex's ancestor.
+      Blair is Rex's ancestor and Rex is 90, so Blair is at least 108.
+      But nobody lives past 99.
+    Suppose both descend from Celeste, and neither from the other.
+      Celeste is Rex's ancestor and Rex is 90, so Celeste is at least 108.
+    """)
+}
+
 test "any clash is explained, and ends in its contradiction" (seed: u32) {
   var rng = random.new(seed)
   plot = rng.sample(revelation.all().filter(line => line is not :aged(_, age) or age % 9 == 0), 8)
   :impossible(clash) = verdict.judge(plot) else return
-  last = explain(clash.argument).last() else panic("no explanation")
+  last = explain(clash).last() else panic("no explanation")
   expect last.contains(", but ")
     or last.contains("But nobody")
     or last.ends_with("can't be one person.")

@@ -140,6 +140,10 @@ pub fn Refutation.refutes(self, plot: [Revelation]) -> Bool {
   @rules_out(plot, [])
 }
 
+pub fn Refutation.has_cases_within_cases(self) -> Bool {
+  self is :whoever_links(_, cases) and cases.any(case => case is not :absurd(_))
+}
+
 // Whether the argument uses this line.
 pub fn Refutation.cites(self, line: Revelation) -> Bool { @rests_on(:line(line)) }
 

@@ -160,11 +160,6 @@ pub fn is_blunt(plot: [Revelation], line: Revelation) -> Bool {
 }
 
 // An argument with cases inside its cases is too much to ask of a player.
-fn is_fair(clash: Clash) -> Bool {
-  match clash.argument {
-    :absurd(_) => true
-    :whoever_links(_, cases) => cases.all(case => case is :absurd(_))
-  }
-}
+fn is_fair(clash: Clash) -> Bool { not clash.argument.has_cases_within_cases() }
 
 fn is_possible(plot: [Revelation]) -> Bool { judge_within(plot, :unlimited) is some(:possible(_)) }
