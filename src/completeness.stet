@@ -32,6 +32,7 @@ pub proof fn mirror_fits(tree: Tree, facts: [Fact], plot: [Revelation]) {
   claim tree.fits(plot)
 
   prove every a: Face, b: Face { lawful_pair(tree, a, b) } by { pair_is_lawful(tree, facts, a, b) }
+  prove is_complete(tree, facts)
   prove every line in plot { tree.satisfies(line) } by { line_holds(tree, facts, line) }
 }
 
@@ -53,23 +54,121 @@ proof fn pair_is_lawful(tree: Tree, facts: [Fact], a: Face, b: Face) {
   }
 }
 
+// Whether the tree mirrors the facts, and every link among them has been cast.
+spec fn is_complete(tree: Tree, facts: [Fact]) -> Bool {
+  opaque
+
+  mirrors(tree, facts) and every fact in facts { has_link(facts, fact) }
+}
+
 proof fn line_holds(tree: Tree, facts: [Fact], line: Revelation) {
-  require mirrors(tree, facts), knows_all(facts, outright(line)), has_link(facts, :line(line))
+  require is_complete(tree, facts), knows_all(facts, outright(line))
   claim tree.satisfies(line)
+  decreases depth(line)
 
   prove every fact: Fact {
-    if knows(facts, fact) { bears_out(tree, fact) }
+    if knows(facts, fact) { bears_out(tree, fact, depth(line)) }
   } by {
-    fact_is_borne_out(tree, facts, fact)
+    if fact is :line(simpler) {
+      from_one(facts, fact)
+      if depth(simpler) < depth(line) { line_holds(tree, facts, simpler) }
+    } else {
+      fact_is_borne_out(tree, facts, fact)
+    }
   }
 
-  facts_make_the_line(tree, line)
+  if is_denial(line) {
+    denied_line_holds(tree, facts, line)
+  } else {
+    prove if needs_link(:line(line)) { outright(line).has(:line(line)) }
+    link_is_known(tree, facts, :line(line))
+    facts_make_the_line(tree, line)
+  }
+}
+
+// A line only breaks down into lines of a smaller depth.
+spec fn depth(line: Revelation) -> Int {
+  match line {
+    :bond(_, :cousin, _) => 2
+    :bond(_, :aunt | :half_sibling | :sibling_in_law, _) => 1
+    else => 0
+  }
+}
+
+// These lines don't break down at all.
+spec fn is_denial(line: Revelation) -> Bool {
+  line is :single(_) | :only_child(_) | :bond(_, :not_grandparent | :not_sibling | :not_married, _)
+}
+
+proof fn link_is_known(tree: Tree, facts: [Fact], open: Fact) {
+  require is_complete(tree, facts)
+  claim if knows(facts, open) and needs_link(open) {
+    any link: Face {
+      any way in ways_through(open, link) { knows_all(facts, way) }
+    }
+  }
+}
+
+proof fn denied_line_holds(tree: Tree, facts: [Fact], line: Revelation) {
+  require mirrors(tree, facts), is_denial(line), knows(facts, :line(line))
+  claim tree.satisfies(line)
+
+  match line {
+    :single(a) | :bond(a, :not_married, _) => prove every b: Face {
+      if line == :single(a) or line == :bond(a, :not_married, b) { not tree.is_married(a, b) }
+    } by {
+      from_two(facts, :line(line), :tie(a, :married, b))
+    }
+    :only_child(a) | :bond(a, :not_sibling, _) => prove every b: Face, parent: Face {
+      if (line == :only_child(a) or line == :bond(a, :not_sibling, b))
+          and tree.is_parent(parent, a)
+          and tree.is_parent(parent, b) {
+        tree.is_same(a, b)
+      }
+    } by {
+      from_two(facts, :tie(parent, :parent, a), :tie(parent, :parent, b))
+      from_two(facts, :line(line), :tie(a, :shares_parent, b))
+    }
+    :bond(a, :not_grandparent, b) => prove every link: Face {
+      not (tree.is_parent(a, link) and tree.is_parent(link, b))
+    } by {
+      from_two(facts, :line(line), :tie(a, :parent, link))
+      denials_hold(tree, facts, link, b)
+    }
+    else => {}
+  }
+}
+
+// Each ancestor's link is a step nearer to them, so the line of descent is all there.
+proof fn ancestry_holds(tree: Tree, facts: [Fact], elder: Face, face: Face) {
+  require is_complete(tree, facts), tied(facts, elder, :ancestor, face)
+  claim descends(tree, face, elder)
+  decreases oldest - tree.age(face)
+
+  prove mirrors(tree, facts)
+
+  link_is_known(tree, facts, :tie(elder, :ancestor, face))
+  prove any link: Face {
+    tree.is_parent(link, face) and (link == elder or tied(facts, elder, :ancestor, link))
+  }
+
+  prove every link: Face {
+    if tree.is_parent(link, face) and (link == elder or tied(facts, elder, :ancestor, link)) {
+      descends(tree, face, elder)
+    }
+  } by {
+    pair_is_lawful(tree, facts, link, face)
+    if link != elder { ancestry_holds(tree, facts, elder, link) }
+    prove descends(tree, link, elder)
+  }
 }
 
 // As much of a fact's meaning as a line depends on. A line's link supplies the rest.
-spec fn bears_out(tree: Tree, fact: Fact) -> Bool {
+spec fn bears_out(tree: Tree, fact: Fact, line_depth: Int) -> Bool {
   match fact {
-    :tie(_, :ancestor | :related, _) => true
+    :tie(_, :related | :shares_parent | :collateral, _) => true
+    :tie(a, :ancestor, b) => descends(tree, b, a)
+    :line(line) => depth(line) >= line_depth or tree.satisfies(line)
     :tie(a, :twin, b) => are_alike(tree, a, b)
     else => holds(tree, fact)
   }
@@ -81,9 +180,12 @@ spec fn are_alike(tree: Tree, a: Face, b: Face) -> Bool {
 }
 
 proof fn fact_is_borne_out(tree: Tree, facts: [Fact], fact: Fact) {
-  require mirrors(tree, facts), knows(facts, fact)
-  claim bears_out(tree, fact)
+  require is_complete(tree, facts), knows(facts, fact)
+  claim bears_out(tree, fact, 0)
 
+  prove mirrors(tree, facts)
+
+  if fact is :tie(a, :ancestor, b) { ancestry_holds(tree, facts, a, b) }
   if fact is :tie(a, _, b) {
     denials_hold(tree, facts, a, b)
     strangers_stay_unrelated(tree, facts, a, b)
@@ -93,17 +195,18 @@ proof fn fact_is_borne_out(tree: Tree, facts: [Fact], fact: Fact) {
 
 // Breaking a line down into facts loses none of its meaning.
 proof fn facts_make_the_line(tree: Tree, line: Revelation) {
-  require every fact in outright(line) { bears_out(tree, fact) }
+  require not is_denial(line)
+  require every fact in outright(line) { bears_out(tree, fact, depth(line)) }
   require not needs_link(:line(line)) or any link: Face { is_link(tree, line, link) }
   claim tree.satisfies(line)
 
-  prove if outright(line).get(0) is some(fact) { bears_out(tree, fact) }
-  prove if outright(line).get(1) is some(fact) { bears_out(tree, fact) }
+  prove if outright(line).get(0) is some(fact) { bears_out(tree, fact, depth(line)) }
+  prove if outright(line).get(1) is some(fact) { bears_out(tree, fact, depth(line)) }
 }
 
 spec fn is_link(tree: Tree, line: Revelation, link: Face) -> Bool {
   any facts in ways_through(:line(line), link) {
-    every fact in facts { bears_out(tree, fact) }
+    every fact in facts { bears_out(tree, fact, depth(line)) }
   }
 }
 

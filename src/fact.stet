@@ -143,6 +143,15 @@ fn combine_ties(a: Face, one: Tie, b: Face, c: Face, other: Tie, d: Face) -> Fac
 
 // Returns what follows from a tie, given a line that denies something.
 fn deny_tie(denial: Revelation, a: Face, tie: Tie, b: Face) -> Fact? {
+  claim every tree: Tree {
+    if lawful(tree)
+        and tree.satisfies(denial)
+        and holds(tree, :tie(a, tie, b))
+        and result is some(fact) {
+      holds(tree, fact)
+    }
+  }
+
   match (denial, tie) {
     (:bond(c, :not_married, d), :married) if a == c and b == d => :absurd
     (:bond(c, :half_sibling, d), :twin) if a == c and b == d => :absurd
@@ -161,6 +170,12 @@ fn one_child(a: Face, b: Face) -> Fact {
 
 // Whether the bond is flatly denied. Casting its link would show that too, but in many more words.
 fn denies(denial: Revelation, a: Face, bond: Bond, b: Face) -> Bool {
+  claim every tree: Tree {
+    if result {
+      not (tree.satisfies(denial) and tree.satisfies(:bond(a, bond, b)))
+    }
+  }
+
   match (denial, bond) {
     (:bond(c, :not_grandparent, d), :grandparent) => a == c and b == d
     (:bond(c, :not_sibling, d), :sibling | :twin) => (a, b) == (c, d) or (a, b) == (d, c)

@@ -63,9 +63,11 @@ pub fn Notebook.suppose(edit self, facts: [Fact]) {
   claim @plot == old @plot and @supposed == old @supposed + facts
   claim knows_all(@facts(), facts) and @remembers(old self)
   claim if knows(@facts(), :absurd) { knows((old self).facts(), :absurd) or facts.has(:absurd) }
+  claim if not knows_all((old self).facts(), facts) { 0 <= @room_left() < (old self).room_left() }
 
   @supposed = proof_only(@supposed + facts)
   for fact in facts { @note(fact, :supposed) }
+  proof facts_run_out(@facts())
 }
 
 pub fn Notebook.knows(self, fact: Fact) -> Bool {
@@ -105,13 +107,18 @@ pub fn Notebook.study_next(edit self) -> Frozen<Deduction>? {
   claim if result is some(found) { found.fact is :absurd and found.follows(@plot, @supposed) }
   claim if result is none and knows(@facts(), :absurd) { knows((old self).facts(), :absurd) }
   claim @remembers(old self)
-  claim 0 <= @steps_left() < (old self).steps_left()
+  claim 0 <= @steps_left() < (old self).steps_left() and @room_left() <= (old self).room_left()
 
   proof facts_run_out(@facts())
   entry = @entries[@studied]
   topic = @topics[@studied]
   first_new = @entries.size
-  for fact in implied_by(entry.fact) { @note(fact, :implied(entry)) }
+  for index, fact in implied_by(entry.fact) {
+    invariant knows_all(@facts(), implied_by(entry.fact)[..index])
+
+    @note(fact, :implied(entry))
+  }
+
   for index in 0..@studied {
     invariant knows_all(@facts(), implied_by(entry.fact))
     invariant every done in (old self).facts()[..index] {

@@ -4,7 +4,10 @@
 import ./cast { Face, generation, oldest }
 import ./fact { Fact, all_hold, holds }
 import ./revelation { Bond, Revelation }
-import ./tree { Tree, descends, in_laws_are_unrelated, lawful, lawful_pair, related }
+import ./tree {
+  Tree, aunt_and_niece, child_descends, cousins, descends, descent_is_transitive,
+  in_laws_are_unrelated, lawful, lawful_pair, related, related_parents_are_one, siblings_in_law,
+}
 
 // Nobody older than these has a parent, or a grandparent, in the tree.
 pub const oldest_child = oldest - generation
@@ -34,6 +37,23 @@ fn bond_facts(a: Face, bond: Bond, b: Face) -> List<Fact> {
     }
   } by {
     in_laws_are_unrelated(tree, a, link, b)
+  }
+
+  prove every tree: Tree {
+    if lawful(tree) and tree.satisfies(:bond(a, bond, b)) and bond is :aunt | :cousin {
+      not tree.is_same(a, b)
+        and related(tree, a, b)
+        and tree.age(b) <= oldest_grandchild
+        and tree.age(a) <= if bond is :aunt { oldest_child } else { oldest_grandchild }
+    }
+  } by {
+    if bond is :aunt { aunt_and_niece(tree, a, b) } else { cousins(tree, a, b) }
+  }
+
+  prove every tree: Tree {
+    if lawful(tree) and tree.satisfies(:bond(a, :sibling_in_law, b)) { not tree.is_same(a, b) }
+  } by {
+    siblings_in_law(tree, a, b)
   }
 
   whole = Fact.line(:bond(a, bond, b))
@@ -130,6 +150,16 @@ proof fn some_face_is_the_link(tree: Tree, fact: Fact) {
     prove lawful_pair(tree, face, face) and descends(tree, face, face)
   }
 
+  if fact is :tie(a, :ancestor, b) {
+    prove every link: Face {
+      if tree.is_parent(link, b) and descends(tree, link, a) {
+        is_link(tree, fact, link) or is_link(tree, fact, a)
+      }
+    } by {
+      forebear(tree, a, link)
+    }
+  }
+
   :line(line) = fact else return
   match line {
     :bond(a, :grandparent, b) => prove every link: Face {
@@ -144,10 +174,88 @@ proof fn some_face_is_the_link(tree: Tree, fact: Fact) {
     :bond(a, :step_parent, b) => prove every link: Face {
       if tree.is_married(a, link) and tree.is_parent(link, b) { is_link(tree, fact, link) }
     }
+    :bond(a, :aunt, b) => prove every link: Face {
+      if tree.is_sibling(a, link) and tree.is_parent(link, b) { is_link(tree, fact, link) }
+    }
+    :bond(a, :cousin, b) => prove every link: Face {
+      if tree.is_parent(link, a) and tree.satisfies(:bond(link, :aunt, b)) {
+        is_link(tree, fact, link)
+      }
+    } by {
+      aunt_and_niece(tree, link, b)
+    }
+    :bond(a, :half_sibling, b) => prove every parent: Face, link: Face {
+      if tree.is_parent(parent, a)
+          and tree.is_parent(parent, b)
+          and tree.is_parent(link, a) != tree.is_parent(link, b) {
+        is_link(tree, fact, link)
+      }
+    } by {
+      child_descends(tree, link, parent, parent)
+      related_parents_are_one(tree, parent, link, a)
+      related_parents_are_one(tree, parent, link, b)
+    }
+    :bond(a, :sibling_in_law, b) => prove every link: Face {
+      if (tree.is_married(a, link) and tree.is_sibling(link, b))
+          or (tree.is_married(b, link) and tree.is_sibling(link, a)) {
+        is_link(tree, fact, link)
+      }
+    }
+    :bond(a, :related, b) => relatives_have_a_link(tree, a, b)
     :back_from_the_dead(face) => prove every link: Face {
       if link != face and tree.is_same(face, link) { is_link(tree, fact, link) }
     }
     else => {}
+  }
+}
+
+proof fn relatives_have_a_link(tree: Tree, a: Face, b: Face) {
+  require lawful(tree), related(tree, a, b)
+  claim any link in Face.all { is_link(tree, :line(:bond(a, :related, b)), link) }
+
+  fact = Fact.line(:bond(a, :related, b))
+  if tree.is_same(a, b) {
+    prove all_hold(tree, ways_through(fact, a)[1])
+    prove is_link(tree, fact, a)
+  } else if descends(tree, b, a) {
+    forebear(tree, a, b)
+    prove all_hold(tree, ways_through(fact, a)[0])
+    prove is_link(tree, fact, a)
+  } else if descends(tree, a, b) {
+    forebear(tree, b, a)
+    prove all_hold(tree, ways_through(fact, b)[0])
+    prove is_link(tree, fact, b)
+  } else {
+    prove every link: Face {
+      if descends(tree, a, link) and descends(tree, b, link) { is_link(tree, fact, link) }
+    } by {
+      forebear(tree, link, a)
+      forebear(tree, link, b)
+      if tree.is_same(link, a) { descent_is_transitive(tree, b, link, a) }
+      if tree.is_same(link, b) { descent_is_transitive(tree, a, link, b) }
+      prove all_hold(tree, ways_through(fact, link)[0])
+    }
+  }
+}
+
+// Whoever a face descends from is that same person, or else a generation older at least.
+proof fn forebear(tree: Tree, elder: Face, face: Face) {
+  require lawful(tree)
+  claim if descends(tree, face, elder) {
+    tree.is_same(face, elder) or holds(tree, :tie(elder, :ancestor, face))
+  }
+
+  decreases oldest - tree.age(face)
+
+  prove every parent: Face {
+    if tree.is_parent(parent, face)
+        and tree.age(parent) > tree.age(face)
+        and descends(tree, parent, elder) {
+      tree.age(elder) >= tree.age(face) + generation
+    }
+  } by {
+    prove lawful_pair(tree, parent, face)
+    forebear(tree, elder, parent)
   }
 }
 

@@ -5,17 +5,17 @@ import ./index { slot, slots }
 import ./refutation { Deduction }
 
 // How often each fact has run out of castings in this search.
-pub type Suspicion { dead_ends: [Int; slots] }
+pub type Suspicion { dead_ends: [F64; slots] }
 
-pub fn Suspicion.new() -> Suspicion { Suspicion { dead_ends: [0; slots] } }
+pub fn Suspicion.new() -> Suspicion { Suspicion { dead_ends: [0.0; slots] } }
 
-pub fn Suspicion.blame(edit self, fact: Fact) { @dead_ends[slot(fact)] += 1 }
+pub fn Suspicion.blame(edit self, fact: Fact) { @dead_ends[slot(fact)] += 1.0 }
 
 // A line of descent that's been supposed is followed to its end before anything else. Otherwise a
 // fact that has often failed is likely to fail again, and the sooner it does, the less is wasted.
 pub fn Suspicion.urgency(self, open: Deduction) -> F64 {
   if open.ground is :supposed and open.fact is :tie(_, :ancestor, _) { return F64.infinity() }
-  (F64(@dead_ends[slot(open.fact)]) + 1.0) * tightness(open.fact)
+  (@dead_ends[slot(open.fact)] + 1.0) * tightness(open.fact)
 }
 
 // This is higher for a fact that can come true in fewer ways.

@@ -225,6 +225,90 @@ pub proof fn in_laws_are_unrelated(tree: Tree, parent: Face, child: Face, spouse
   }
 }
 
+// Nobody is their own sibling-in-law, since siblings never marry.
+pub proof fn siblings_in_law(tree: Tree, a: Face, b: Face) {
+  require lawful(tree), tree.satisfies(:bond(a, :sibling_in_law, b))
+  claim not tree.is_same(a, b)
+
+  prove every face: Face, spouse: Face, parent: Face {
+    if tree.is_parent(parent, face) and tree.is_parent(parent, spouse) {
+      not tree.is_married(face, spouse)
+    }
+  } by {
+    child_descends(tree, face, parent, parent)
+    child_descends(tree, spouse, parent, parent)
+    prove lawful_pair(tree, face, spouse)
+  }
+}
+
+// An aunt is a blood relative of her niece. She's never the niece herself, whose two parents would
+// then be parent and child.
+pub proof fn aunt_and_niece(tree: Tree, aunt: Face, niece: Face) {
+  require lawful(tree), tree.satisfies(:bond(aunt, :aunt, niece))
+  claim not tree.is_same(aunt, niece)
+    and not tree.is_parent(aunt, niece)
+    and related(tree, aunt, niece)
+  claim tree.age(aunt) <= oldest - generation and tree.age(niece) <= oldest - 2 * generation
+
+  prove every parent: Face, elder: Face {
+    if tree.is_parent(elder, aunt)
+        and tree.is_parent(elder, parent)
+        and tree.is_parent(parent, niece)
+        and not tree.is_same(aunt, parent) {
+      not tree.is_same(aunt, niece)
+        and not tree.is_parent(aunt, niece)
+        and related(tree, aunt, niece)
+    }
+  } by {
+    child_descends(tree, aunt, elder, elder)
+    child_descends(tree, parent, elder, elder)
+    child_descends(tree, niece, parent, elder)
+    related_parents_are_one(tree, elder, parent, niece)
+    related_parents_are_one(tree, aunt, parent, niece)
+  }
+}
+
+// Cousins are two blood relatives, and each has a grandparent.
+pub proof fn cousins(tree: Tree, a: Face, b: Face) {
+  require lawful(tree), tree.satisfies(:bond(a, :cousin, b))
+  claim not tree.is_same(a, b) and related(tree, a, b)
+  claim max(tree.age(a), tree.age(b)) <= oldest - 2 * generation
+
+  prove every parent: Face {
+    if tree.is_parent(parent, a) and tree.is_aunt(parent, b) {
+      not tree.is_same(a, b)
+        and related(tree, a, b)
+        and max(tree.age(a), tree.age(b)) <= oldest - 2 * generation
+    }
+  } by {
+    aunt_and_niece(tree, parent, b)
+    prove lawful_pair(tree, parent, a)
+    prove every elder: Face {
+      if descends(tree, parent, elder) { descends(tree, a, elder) }
+    }
+  }
+}
+
+// A parent's ancestors are their child's too.
+pub proof fn child_descends(tree: Tree, child: Face, parent: Face, elder: Face) {
+  require lawful(tree)
+  claim if tree.is_parent(parent, child) and descends(tree, parent, elder) {
+    descends(tree, child, elder) and tree.age(parent) >= tree.age(child) + generation
+  }
+
+  prove lawful_pair(tree, parent, child)
+}
+
+// A child's mother and father are never blood relatives.
+pub proof fn related_parents_are_one(tree: Tree, a: Face, b: Face, child: Face) {
+  require lawful(tree)
+  claim if tree.is_parent(a, child) and tree.is_parent(b, child) and related(tree, a, b) {
+    tree.is_same(a, b)
+  }
+
+  prove tree.has_lawful_parents(child) and lawful_pair(tree, a, b)
+}
+
 // Nobody is their own ancestor: no chain of parents and children comes back to the same person.
 pub proof fn nobody_is_their_own_ancestor(tree: Tree, plot: [Revelation], chain: [Face]) {
   require tree.fits(plot), chain.size >= 2

@@ -85,5 +85,10 @@ pub fn judge(plot: [Revelation]) -> Verdict {
 
 // Decides the plot without paring a clash down, which is most of the work on a hard one.
 pub fn judge_fully(plot: [Revelation]) -> Verdict {
+  claim is_right(result, plot)
+  claim every tree: Tree {
+    if tree.fits(plot) { result is :possible(_) }
+  }
+
   judge_within(plot, :unlimited) else panic("unlimited effort ran out")
 }
