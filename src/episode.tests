@@ -57,6 +57,19 @@ test "a line can't be said twice" with scenarios {
   expect not output.contains("   3. ")
 }
 
+test "a cousin turned round is a rerun, and no refusal of a kinship costs the turn" with scenarios {
+  typed = "r cousin b\nb cousin r\nr aunt b\nRex is not Blair's cousin\nRex is not Blair's twin\n"
+  output = transcript(typed + "r single\n")
+  expect output.contains("That's a rerun of line 1.")
+  expect output.contains("Rex is a man, and can't be anyone's aunt.")
+  expect output.count("You can only deny: parent, grandparent, sibling, married, related") == 2
+  expect output.contains("   3. You:     Rex is single.")
+}
+
+test "an aunt turned round is a new line" with scenarios {
+  expect transcript("c aunt b\nb aunt c\n").contains("   3. You:     Blair is Celeste's aunt.")
+}
+
 test "the rival challenges a line that's plainly impossible" with scenarios {
   output = transcript("Rex is Blair\n")
   expect output.contains("The Veteran slams the script down.")
