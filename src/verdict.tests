@@ -1,6 +1,7 @@
 import random
+import ./cast { Face }
 import ./reading
-import ./revelation
+import ./revelation { Bond }
 
 fn clashing(plot: [Revelation]) -> List<Revelation> {
   match judge(plot) {
@@ -97,4 +98,30 @@ test "relatives can't marry, but may be one person" {
 test "a line clashes with its denial" {
   words = each("father", "grandson", "brother", "married", "related")
   expect all_clash("r {words} t. r not {words} t")
+}
+
+// The count and the digest are those of the game as it was before the extended family.
+test "a plot without the extended family is possible just when it always was" {
+  var lines = List<Revelation>()
+  for a in Face.all {
+    lines.append([:back_from_the_dead(a), :aged(a, 36), :aged(a, 64), :aged(a, 82)])
+    for b in Face.all.filter(b => b != a) {
+      for bond in Bond.all[..=Int(Bond.seen_together)] { lines.push(:bond(a, bond, b)) }
+    }
+  }
+
+  var rng = random.new(1), possible = 0, digest = 0
+  for _ in 0..100 {
+    var plot = List<Revelation>()
+    for line in rng.sample(lines, 20) {
+      digest = digest * 2 % 1_000_000_007
+      if judge(plot + [line]) is :possible(_) {
+        plot.push(line)
+        possible += 1
+        digest += 1
+      }
+    }
+  }
+
+  expect (possible, digest) == (1088, 827_139_575)
 }
