@@ -17,27 +17,30 @@ The game starts by printing its rules and the wordings that it knows. Type a sen
 `Victor is Blair's father`, or just `v father b`. The other commands are `challenge` (or `!`),
 `recap`, `rules`, `help` and `quit`. With `--seed 1`, where `>` marks what you type:
 
-       1. Veteran: Delphine was seen with Blair.
+       1. Veteran: Blair is really Celeste.
     Your line, or challenge?
     > Rex is Blair's father
        2. You:     Rex is Blair's father.
-       3. Veteran: Delphine was seen with Celeste.
+       3. Veteran: Thorne is Blair's stepfather.
     Your line, or challenge?
     > v father b
        4. You:     Victor is Blair's father.
-       5. Veteran: Celeste is Blair's grandmother.
+       5. Veteran: Thorne is Delphine's father.
     Your line, or challenge?
     > challenge
 
     You slam the script down. "Show me how that makes sense!"
     It all makes sense! This family tree fits every line:
-        Celeste (70)
+        Thorne (70), married to Rex = Victor
         └─ Delphine (52)
-           └─ Blair (34)
-        Rex = Victor (61)
-        └─ Blair (see above)
-        Thorne (38)
+        Rex = Victor (61), married to Thorne
+        └─ Blair = Celeste (34)
     The Veteran takes the episode. You 0, Veteran 1.
+
+Both writers can bring on the extended family: `c aunt b`, `b niece v`, `r cousin b`,
+`r half-brother b`, `r brother-in-law b` and `r related b`. They can say `r single` or `r only child`,
+and deny a parent, a grandparent, a sibling, a marriage, a blood tie or an identity, as in
+`r not married b`. `help` says what each line means.
 
 ## What you can rely on
 
@@ -52,6 +55,7 @@ The game starts by printing its rules and the wordings that it knows. Type a sen
   none could be left out.
 - In a tree that fits a plot, nobody is their own ancestor, and two faces seen together are never one
   person.
+- In any tree, exactly one of a line and its denial is true, so a plot that has both is impossible.
 - The solver comes to an end on every plot, and unless its effort is limited, with a right answer.
   Each answer is still checked as the game runs, and it's proved that the check never fails.
 - An episode is only ever won by settling a challenge, for the writer who made it, and on just the
@@ -71,12 +75,16 @@ The game starts by printing its rules and the wordings that it knows. Type a sen
   plays 260 seasons as a careless, an honest, a bluffing and a quitting player. It checks each printed
   tree by its own copy of the laws, and each printed clash by trying every family tree that they allow
   (test/brute_force.py).
+- That the extended family changed nothing for plots without it: 2,000 of them are still possible just
+  when they were.
 - The last step to the screen: the names in a row, the branches that lead to it, the "see above" rows,
   the headings, and each line's wording, number and author. Tests read the text of random trees back.
 - The words that explain a clash. The argument behind them is proved.
 - That your sentence or command is taken to mean what you meant, that you're asked again after a
   refusal, that the turns alternate, and the score.
-- The rest of how the computer chooses its lines, and that it answers in good time.
+- The rest of how the computer chooses its lines: that it writes every kind both honestly and as a
+  plant, and that a higher rank is harder to fool.
+- That no reply or verdict takes over a second. test/speed.stet times the hardest plots that we know of.
 
 Ctrl-C ends the game at once, with no verdict.
 
@@ -87,6 +95,7 @@ Ctrl-C ends the game at once, with no verdict.
 | cast, revelation, tree | The faces, what can be said about them, and what it means |
 | fact, premises, refutation | Proved rules of deduction, and the check of an argument |
 | notebook, solver, verdict | The search, and the gate that its answers pass through |
+| index, suspicion | What makes the search fast: looking up a fact, and which third party to try next |
 | ages, assembly | Making a tree from the facts that the search has found |
 | knowledge, completeness | The proof that this tree always fits |
 | writing, rival | The computer's lines, and when it challenges |

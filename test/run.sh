@@ -1,6 +1,13 @@
 #!/bin/sh
-# Tries the built program, $PROGRAM, on a live pipe and on a huge line. It runs in an empty folder.
+# Tries the built program, $PROGRAM, on README.md's example, a live pipe and a huge line. It runs in
+# an empty folder.
 set -eu
+
+# The example runs as shown.
+sed -n '/^       1\. Veteran/,/takes the episode/s/^    //p' "$(dirname "$0")/../README.md" > example
+grep -v '^> ' example > shown
+sed -n 's/^> //p' example | "$PROGRAM" --seed 1 > out
+sed -n '/^   1\. Veteran/,/takes the episode/p' out | grep . | diff shown -
 
 # The prompt arrives while the game is still waiting for the answer.
 mkfifo typed
