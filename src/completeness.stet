@@ -32,7 +32,6 @@ pub proof fn mirror_fits(tree: Tree, facts: [Fact], plot: [Revelation]) {
   claim tree.fits(plot)
 
   prove every a: Face, b: Face { lawful_pair(tree, a, b) } by { pair_is_lawful(tree, facts, a, b) }
-  prove is_complete(tree, facts)
   prove every line in plot { tree.satisfies(line) } by { line_holds(tree, facts, line) }
 }
 

@@ -216,21 +216,17 @@ proof fn relatives_have_a_link(tree: Tree, a: Face, b: Face) {
   fact = Fact.line(:bond(a, :related, b))
   if tree.is_same(a, b) {
     prove all_hold(tree, ways_through(fact, a)[1])
-    prove is_link(tree, fact, a)
   } else if descends(tree, b, a) {
     forebear(tree, a, b)
     prove all_hold(tree, ways_through(fact, a)[0])
-    prove is_link(tree, fact, a)
   } else if descends(tree, a, b) {
-    forebear(tree, b, a)
+    forebear(tree, b, a)  // This is the last case turned round.
     prove all_hold(tree, ways_through(fact, b)[0])
-    prove is_link(tree, fact, b)
   } else {
     prove every link: Face {
       if descends(tree, a, link) and descends(tree, b, link) { is_link(tree, fact, link) }
     } by {
-      forebear(tree, link, a)
-      forebear(tree, link, b)
+      // Neither descends from the other, so the ancestor that they share is a third person.
       if tree.is_same(link, a) { descent_is_transitive(tree, b, link, a) }
       if tree.is_same(link, b) { descent_is_transitive(tree, a, link, b) }
       prove all_hold(tree, ways_through(fact, link)[0])

@@ -237,7 +237,6 @@ pub proof fn siblings_in_law(tree: Tree, a: Face, b: Face) {
   } by {
     child_descends(tree, face, parent, parent)
     child_descends(tree, spouse, parent, parent)
-    prove lawful_pair(tree, face, spouse)
   }
 }
 

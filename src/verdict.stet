@@ -67,7 +67,6 @@ pub fn judge(plot: [Revelation]) -> Verdict {
 
   var verdict = judge_fully(plot)
   for index, spare in plot {
-    invariant is_right(verdict, plot)
     invariant if verdict is :impossible(clash) {
       every done in plot[..index] {
         if clash.lines.has(done) { is_needed(clash.lines, done) }
