@@ -1,7 +1,12 @@
 # Notes
 
 ## Open questions
-None.
+1. May a face that no line names stay in the tree when a line needs it? "Rex is Blair's brother" is
+   only true of a tree that shows their parent, and leaving her out would break rule 1. So for now
+   she stays, and isn't listed as offstage.
+2. May a row be reworded or moved, to leave out a face that no line names or needs? Now and then the
+   solver's tree has one in a row such as "Rex = Victor (61)". The faces were to be left out, but the
+   rows were to keep their wording and order. For now the rows win, and such a face stays.
 
 ## Rules that must always hold
 1. My challenge fails only when a printed family tree satisfies every revelation.
@@ -19,6 +24,10 @@ None.
 9. Every challenge is settled, by a printed tree or by clashing lines with none to spare.
 10. The lines about the extended family change no law. A plot without them is possible just when it
     was before they came.
+11. Under a printed tree, each of the six faces is either in the tree or in the offstage line, and
+    never in both.
+12. A face that a line of the episode names is always in the printed tree.
+13. Leaving faces out changes none of the computer's moves, and no episode's winner.
 
 ## Other rules
 - There are no outsiders. Any third party that a line needs is one of the six faces. A person's mother
@@ -53,6 +62,11 @@ None.
   were wrong, and challenges at its next turn.
 - The clash that's printed ends with the line where the plot first broke. Its explanation sums up
   cases within cases in one sentence.
+- Every printed tree leaves out the faces that no line of the episode names, but for those of the two
+  open questions. A denial names its faces, and a refused line names nobody. The rows that remain keep
+  their order, ages and wording.
+- The offstage line comes directly under the tree, unindented and in alphabetical order. There's none
+  if nobody was left out, or after a plot hole.
 - Where the plot leaves an age open, the tree stays near to a fixed age for that face.
 - Quitting, or the end of input, ends the season with no winner and exit code 0.
 - Input that can't be read ends it in the same way, but with a message and exit code 1.
