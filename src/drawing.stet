@@ -3,11 +3,11 @@ import ./cast { Face }
 import ./layout { Fork, Row, lay_out }
 import ./tree { Tree }
 
-pub fn draw(tree: Tree) -> List<Text> {
+pub fn draw(tree: Tree, offstage: [Face]) -> List<Text> {
   // There's a line for each row of the layout, in order.
-  claim result == lay_out(tree).map(row => row_text(tree, row))
+  claim result == lay_out(tree, offstage).map(row => row_text(tree, row))
 
-  lay_out(tree).map(row => row_text(tree, row))
+  lay_out(tree, offstage).map(row => row_text(tree, row))
 }
 
 fn row_text(tree: Tree, row: Row) -> Text {

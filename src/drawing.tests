@@ -2,6 +2,7 @@ import random
 import ./cast { Age }
 import ./tree { Person }
 import ./revelation
+import ./stage
 
 test "a tree shows every person, age, marriage and parent" {
   var tree = Tree.of_strangers()
@@ -11,7 +12,7 @@ test "a tree shows every person, age, marriage and parent" {
   tree.people[Int(Face.blair)] = Person { age: 45, father: :victor, mother: :delphine }
   tree.people[Int(Face.rex)] = Person { age: 30, father: :thorne }
   tree.people[Int(Face.celeste)] = Person { age: 27, mother: :blair }
-  expect draw(tree).join("\n") == """
+  expect draw(tree, []).join("\n") == """
     Thorne = Victor (70), married to Delphine
     ├─ Blair (45)
     │  └─ Celeste (27)
@@ -22,7 +23,7 @@ test "a tree shows every person, age, marriage and parent" {
 }
 
 test "strangers stand alone, oldest first" {
-  expect draw(Tree.of_strangers()).join(", ")
+  expect draw(Tree.of_strangers(), []).join(", ")
     == "Victor (61), Delphine (52), Thorne (38), Blair (34), Celeste (27), Rex (23)"
 }
 
@@ -79,6 +80,15 @@ fn read_back(lines: [Text]) -> Tree {
 
 test "a drawing reads back as a tree that satisfies just the same lines" (seed: u32) {
   tree = random_tree(seed)
-  seen = read_back(draw(tree))
+  seen = read_back(draw(tree, []))
   for line in revelation.all() { expect seen.satisfies(line) == tree.satisfies(line) }
+}
+
+test "a drawing without its bystanders has all of the other rows, unchanged" (seed: u32) {
+  tree = random_tree(seed)
+  named = each(Face.all)
+  offstage = stage.bystanders(tree, [:aged(named, tree.age(named))])
+  rows = draw(tree, offstage)
+  expect rows == draw(tree, []).filter(row => not offstage.has(faces_in(row)[0]))
+  expect faces_in(rows.join("\n")) == Face.all.filter(face => not offstage.has(face))
 }

@@ -4,6 +4,7 @@ import ./explanation
 import ./layout { lay_out, shows }
 import ./revelation { Revelation }
 import ./script { Script, Writer }
+import ./stage { are_bystanders, bystanders, offstage_line }
 import ./tree { Tree, is_impossible, lawful }
 import ./verdict { Clash, Verdict, is_right, judge }
 
@@ -12,11 +13,15 @@ const why_heading = "Here's why:"
 // The rows that a function has printed so far.
 spec fn screen() -> [Text] { Console.print.calls.map(call => call.args.t) }
 
-// Whether the rows are a heading and then a faithful drawing of the tree, and nothing else.
-spec fn shows_tree(rows: [Text], tree: Tree) -> Bool {
+// Whether the rows are a heading, a faithful drawing of the tree without its bystanders, a line
+// that lists those if there are any, and nothing else.
+spec fn shows_tree(rows: [Text], tree: Tree, plot: [Revelation]) -> Bool {
+  offstage = bystanders(tree, plot)
+  drawn = drawing.draw(tree, offstage).map(line => "    {line}")
   rows.size > 0
-    and rows[1..] == drawing.draw(tree).map(line => "    {line}")
-    and shows(lay_out(tree), tree)
+    and rows[1..] == (if offstage.is_empty() { drawn } else { drawn + [offstage_line(offstage)] })
+    and shows(lay_out(tree, offstage), tree, offstage)
+    and are_bystanders(offstage, tree, plot)
 }
 
 // Whether the rows between the two headings are just the lines of the clash, as they were first
@@ -46,7 +51,7 @@ spec fn pinpoints(clash: Clash, plot: [Revelation]) -> Bool {
 
 spec fn shows_verdict(rows: [Text], script: Script, verdict: Verdict) -> Bool {
   match verdict {
-    :possible(tree) => shows_tree(rows, tree)
+    :possible(tree) => shows_tree(rows, tree, script.plot)
     :impossible(clash) => shows_clash(rows, script, clash)
   }
 }
@@ -55,7 +60,9 @@ spec fn shows_verdict(rows: [Text], script: Script, verdict: Verdict) -> Bool {
 pub fn settle(script: Script) -> Writer {
   // A challenge fails only when a printed family tree satisfies every revelation.
   claim if result != script.whose_turn() {
-    any print_tree(tree) returned _ { tree.fits(script.plot) and shows_tree(screen(), tree) }
+    any print_tree(tree, _) returned _ {
+      tree.fits(script.plot) and shows_tree(screen(), tree, script.plot)
+    }
   }
 
   // It succeeds only when the clashing lines are printed, and no tree at all would have done.
@@ -80,7 +87,7 @@ pub fn print_verdict(script: Script) -> Verdict {
 
   verdict = judge_in_order(script.plot)
   match verdict {
-    :possible(tree) => print_tree(tree)
+    :possible(tree) => print_tree(tree, script.plot)
     :impossible(clash) => print_clash(script, clash)
   }
 
@@ -106,11 +113,13 @@ fn judge_in_order(plot: [Revelation]) -> Verdict {
   judge(plot)
 }
 
-fn print_tree(tree: Tree) {
-  claim if lawful(tree) { shows_tree(screen(), tree) }
+fn print_tree(tree: Tree, plot: [Revelation]) {
+  claim if lawful(tree) { shows_tree(screen(), tree, plot) }
 
+  offstage = bystanders(tree, plot)
   Console.print("It all makes sense! This family tree fits every line:")
-  for line in drawing.draw(tree) { Console.print("    {line}") }
+  for line in drawing.draw(tree, offstage) { Console.print("    {line}") }
+  if not offstage.is_empty() { Console.print(offstage_line(offstage)) }
 }
 
 fn print_clash(script: Script, clash: Clash) {

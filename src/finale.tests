@@ -11,11 +11,51 @@ test "a challenge to a possible plot loses, and the tree is printed" {
     == :computer
   expect printed() == """
     It all makes sense! This family tree fits every line:
-        Delphine (52)
         Rex = Victor (40)
         └─ Blair (22)
-        Thorne (38)
-        Celeste (27)
+    Offstage this episode: Celeste, Delphine and Thorne.
+    """
+}
+
+// Returns what's printed below the heading.
+fn ending(lines: [Str]) -> Text {
+  _ = print_verdict(script_of(lines))
+  printed().lines()[1..].join("\n")
+}
+
+test "a parent whom no line names stays in the tree, if a line needs her" {
+  expect ending(["Rex is Blair's brother"]) == """
+        Celeste (52)
+        ├─ Blair (34)
+        └─ Rex (23)
+    Offstage this episode: Delphine, Thorne and Victor.
+    """
+}
+
+test "so does a spouse" {
+  expect ending(["Victor is Rex's father-in-law"]) == """
+        Victor (61)
+        └─ Blair (34), married to Rex
+        Rex (23), married to Blair
+    Offstage this episode: Celeste, Delphine and Thorne.
+    """
+}
+
+test "so does the other face of someone who's back from the dead" {
+  expect ending(["Blair is back from the dead"]) == """
+        Blair = Celeste (34)
+    Offstage this episode: Delphine, Rex, Thorne and Victor.
+    """
+}
+
+test "there's no offstage line if the faces that aren't named are all needed" {
+  expect ending(["Rex is Blair's cousin", "Victor is single"]) == """
+        Thorne (70)
+        ├─ Delphine (52)
+        │  └─ Blair (34)
+        └─ Celeste (41)
+           └─ Rex (23)
+        Victor (61)
     """
 }
 

@@ -1,5 +1,6 @@
 // Lays a family tree out in rows, with each child hanging below each of their parents.
 import ./cast { Face, oldest }
+import ./stage { stands_alone }
 import ./tree { Tree, lawful }
 
 // A child's place among their siblings. `tip` leads to the child, and `rail` runs on beside the
@@ -20,9 +21,11 @@ pub spec fn hangs(rows: [Row], upper: Int, lower: Int) -> Bool {
     and every between in upper + 1..lower { rows[between].forks.size > rows[upper].forks.size }
 }
 
-// Whether a reader of the rows would find all of the tree's people, and exactly its parents.
-pub spec fn shows(rows: [Row], tree: Tree) -> Bool {
-  (every face: Face { is_drawn(rows, tree, face) })
+// Whether a reader of the rows would find all of the tree's people but those who are offstage, and
+// exactly its parents.
+pub spec fn shows(rows: [Row], tree: Tree, offstage: [Face]) -> Bool {
+  (every face: Face { offstage.has(face) or is_drawn(rows, tree, face) })
+    and (every row in rows { not offstage.has(row.face) })
     and has_no_false_child(rows, tree)
     and every upper in 0..rows.size { has_every_child(rows, tree, upper) }
 }
@@ -53,11 +56,15 @@ spec fn has_child(rows: [Row], tree: Tree, upper: Int, child: Face) -> Bool {
   }
 }
 
-pub fn lay_out(tree: Tree) -> List<Row> {
-  claim if lawful(tree) { shows(result, tree) }
+pub fn lay_out(tree: Tree, offstage: [Face]) -> List<Row> {
+  claim if lawful(tree) and every face in offstage { stands_alone(tree, face) } {
+    shows(result, tree, offstage)
+  }
 
   var rows = List<Row>()
-  founders = people(tree).filter(face => not Face.all.any(parent => tree.is_parent(parent, face)))
+  founders = people(tree).filter(
+    face => not offstage.has(face) and not Face.all.any(parent => tree.is_parent(parent, face))
+  )
   for index, founder in founders {
     invariant every done in founders[..index] { is_drawn(rows, tree, done) }
 

@@ -38,3 +38,98 @@ test "a bad option is refused" with scenarios {
     expect result.exit_code == 2 and result.stdout == ""
   })
 }
+
+// Returns all that a season against the Veteran prints.
+fn season_with(seed: Int, typed: Str) -> Text {
+  var output = ""
+  with_game(() => { output = run_command("--seed {seed}", input: typed).stdout })
+  output
+}
+
+// Returns what's printed below each tree's heading, as far as the next blank line.
+fn trees(seed: Int, typed: Str) -> List<Text> {
+  season_with(seed, typed)
+    .split_text("It all makes sense! This family tree fits every line:\n")
+    .list()[1..]
+    .map(rest => "{rest.cut_text("\n\n").0.trim_end()}")
+}
+
+test "the faces that no line names are listed below the tree" with scenarios {
+  expect trees(2, "challenge\n")[0] == """
+        Thorne (41)
+        └─ Rex (23)
+    Offstage this episode: Blair, Celeste, Delphine and Victor.
+    The Veteran takes the episode. You 0, Veteran 1.
+    """
+}
+
+test "each episode starts afresh, and a denial names its faces" with scenarios {
+  typed = "challenge\nd 64\nquit\n"
+  expect season_with(2, typed).contains("2. Veteran: Victor is not Thorne's father.")
+  expect trees(2, typed)[1] == """
+        Delphine (64)
+        Victor (61)
+        Thorne (38)
+    Offstage this episode: Blair, Celeste and Rex.
+    """
+}
+
+test "both faces of one person are on stage" with scenarios {
+  expect trees(1, "challenge\n")[0] == """
+        Blair = Celeste (34)
+    Offstage this episode: Delphine, Rex, Thorne and Victor.
+    The Veteran takes the episode. You 0, Veteran 1.
+    """
+}
+
+test "a refused line names nobody" with scenarios {
+  expect trees(10, "r mother b\n")[0] == """
+        Rex (33)
+    Offstage this episode: Blair, Celeste, Delphine, Thorne and Victor.
+    """
+}
+
+test "two faces offstage are joined by an and" with scenarios {
+  expect trees(2, "b married v\nchallenge\n")[0] == """
+        Victor (61), married to Blair
+        Thorne (41)
+        └─ Rex (23)
+        Blair (34), married to Victor
+    Offstage this episode: Celeste and Delphine.
+    The Veteran takes the episode. You 0, Veteran 1.
+    """
+}
+
+test "one face offstage is listed by itself" with scenarios {
+  expect trees(7, "t older r\nchallenge\n")[0] == """
+        Blair (70)
+        └─ Delphine (52)
+        Victor (61), married to Thorne
+        Thorne (38), married to Victor
+        Rex (23)
+    Offstage this episode: Celeste.
+    The Veteran takes the episode. You 0, Veteran 1.
+    """
+}
+
+test "there's no offstage line if all six faces are named" with scenarios {
+  expect trees(1, "Rex is Blair's father\nv father b\nchallenge\n")[0] == """
+        Thorne (70), married to Rex = Victor
+        └─ Delphine (52)
+        Rex = Victor (61), married to Thorne
+        └─ Blair = Celeste (34)
+    The Veteran takes the episode. You 0, Veteran 1.
+    """
+}
+
+test "a plot hole has no offstage line" with scenarios {
+  expect season_with(2, "r father t\n").contains("""
+    The Veteran slams the script down. "Show me how that makes sense!"
+    Plot hole! No family tree fits this:
+       1. Veteran: Thorne is Rex's father.
+       2. You:     Rex is Thorne's father.
+    Here's why:
+        Thorne is Rex's father, but Rex is Thorne's father.
+    The Veteran takes the episode. You 0, Veteran 1.
+    """)
+}

@@ -82,6 +82,13 @@ fn bond_sentence(first: Face, bond: Bond, second: Face) -> Text {
   }
 }
 
+pub fn Revelation.names(self, face: Face) -> Bool {
+  match self {
+    :bond(a, _, b) => face == a or face == b
+    :aged(a, _) | :back_from_the_dead(a) | :single(a) | :only_child(a) => face == a
+  }
+}
+
 // Returns the position of the line that already says this, either way round.
 pub fn Revelation.find_in(self, plot: [Revelation]) -> Size? {
   plot.find_where(line => line == self or line == @turned_round())
@@ -118,6 +125,14 @@ test "a sentence fits the sex of its subject" {
 
 test "no two revelations are worded alike" {
   expect Set.of(all().map(line => line.sentence())).size == all().size
+}
+
+test "a line names just the faces in its sentence" {
+  for line in all() {
+    for face in Face.all {
+      expect line.names(face) == line.sentence().contains(face.title)
+    }
+  }
 }
 
 test "only a mutual bond is repeated by turning it round" {

@@ -10,6 +10,7 @@ import random
 import re
 import subprocess
 import threading
+from itertools import takewhile
 
 from brute_force import FACES, WOMEN, is_possible, parse
 
@@ -55,8 +56,21 @@ class Tree:
         own = self.parents.get(person, set())
         return {other for other, parents in self.parents.items() if other != person and parents & own}
 
+    def check_cast(self, below, lines):
+        """The offstage line lists just the missing faces, and no bystander is left in the tree."""
+        missing = [face for face in FACES if face not in self.who]
+        drawn = [face for person in self.age for face in person.split(" = ")]
+        assert sorted(drawn + missing) == FACES
+        listed = " and ".join(", ".join(missing).rsplit(", ", 1))
+        assert below == ([f"Offstage this episode: {listed}."] if missing else [])
+
+        named = {face for face in FACES if any(face in line for line in lines)}
+        assert named <= set(drawn)
+        for person in self.age.keys() & set(FACES) - named:
+            has_child = any(person in parents for parents in self.parents.values())
+            assert has_child or self.parents[person] or self.spouse[person], f"bystander: {person}"
+
     def check_laws(self):
-        assert sorted(face for person in self.age for face in person.split(" = ")) == FACES
         for person, parents in self.parents.items():
             assert len({face in WOMEN for face in person.split(" = ")}) == 1
             assert 18 <= self.age[person] <= 99
@@ -125,12 +139,16 @@ def referee(episode):
     heading, *rows = ending.splitlines()
     has_tree = heading.startswith("It all makes sense!")
     if has_tree:
-        tree = Tree(row for row in rows if row.startswith("    "))
+        drawn = list(takewhile(lambda row: row.startswith("    "), rows))
+        below = takewhile(lambda row: row and " the episode. " not in row, rows[len(drawn) :])
+        tree = Tree(drawn)
+        tree.check_cast(list(below), sentences(lines))
         tree.check_laws()
         for line in sentences(lines):
             assert tree.satisfies(line), line
         assert is_possible(sentences(lines)), "brute_force.py missed this tree"
     else:
+        assert "Offstage" not in ending
         check_clash(rows[: rows.index("Here's why:")], lines)
 
     if "storm out" in closing:
