@@ -6,6 +6,7 @@ import ./revelation { Revelation }
 import ./script { Script, Writer }
 import ./stage { are_bystanders, bystanders, offstage_line }
 import ./tree { Tree, is_impossible, lawful }
+import ./trimming { trim }
 import ./verdict { Clash, Verdict, is_right, judge }
 
 const why_heading = "Here's why:"
@@ -85,7 +86,8 @@ pub fn settle(script: Script) -> Writer {
 pub fn print_verdict(script: Script) -> Verdict {
   claim is_right(result, script.plot) and shows_verdict(screen(), script, result)
 
-  verdict = judge_in_order(script.plot)
+  var verdict = judge_in_order(script.plot)
+  if verdict is :possible(found) { verdict = :possible(trim(found, script.plot)) }
   match verdict {
     :possible(tree) => print_tree(tree, script.plot)
     :impossible(clash) => print_clash(script, clash)

@@ -59,6 +59,10 @@ test "there's no offstage line if the faces that aren't named are all needed" {
     """
 }
 
+test "a relative whom no line names or needs is offstage" {
+  expect ending(["d sister-in-law b", "d half-sister b"]).ends_with("\nOffstage this episode: Rex.")
+}
+
 test "a writer who adds to a broken plot loses, and the first clash is printed" {
   expect settle(script_of(["Rex is 30", "Blair is 40", "Rex is older than Blair", "Rex is 31"]))
     == :computer
