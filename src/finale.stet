@@ -1,13 +1,14 @@
 // The end of an episode: a family tree, or the lines that clash.
 import ./drawing
 import ./explanation
-import ./layout { lay_out, shows }
+import ./layout { is_drawn, lay_out, shows }
 import ./revelation { Revelation }
 import ./script { Script, Writer }
-import ./stage { are_bystanders, bystanders, offstage_line }
+import ./stage { are_bystanders, bystanders, is_named, offstage_line }
 import ./tree { Tree, is_impossible, lawful }
 import ./trimming { trim }
 import ./verdict { Clash, Verdict, is_right, judge }
+import ./cast { Face }
 
 const why_heading = "Here's why:"
 
@@ -121,7 +122,34 @@ fn print_tree(tree: Tree, plot: [Revelation]) {
   offstage = bystanders(tree, plot)
   Console.print("It all makes sense! This family tree fits every line:")
   for line in drawing.draw(tree, offstage) { Console.print("    {line}") }
+  spec drawn = screen()
+  prove drawn.size > 0 and drawn[1..] == drawing.draw(tree, offstage).map(line => "    {line}")
   if not offstage.is_empty() { Console.print(offstage_line(offstage)) }
+  prove offstage.is_empty() or screen() == drawn + [offstage_line(offstage)]
+  prove offstage.is_empty() or screen()[1..] == drawn[1..] + [offstage_line(offstage)]
+}
+
+// Leaving faces out loses nobody, and nothing that a reader needs to check the lines.
+pub proof fn nothing_is_lost_offstage(tree: Tree, plot: [Revelation]) {
+  require lawful(tree)
+
+  spec offstage = bystanders(tree, plot)
+  spec rows = lay_out(tree, offstage)
+
+  // Each face is either in the tree or offstage, and never both.
+  claim every face: Face { is_drawn(rows, tree, face) != offstage.has(face) }
+
+  // A face that a line names is always in the tree.
+  claim every face: Face {
+    if is_named(face, plot) { is_drawn(rows, tree, face) }
+  }
+
+  // So is any third party that a line could rest on.
+  claim every a: Face, b: Face {
+    if tree.is_parent(a, b) or tree.is_married(a, b) or (a != b and tree.is_same(a, b)) {
+      is_drawn(rows, tree, a) and is_drawn(rows, tree, b)
+    }
+  }
 }
 
 fn print_clash(script: Script, clash: Clash) {

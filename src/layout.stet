@@ -24,13 +24,12 @@ pub spec fn hangs(rows: [Row], upper: Int, lower: Int) -> Bool {
 // Whether a reader of the rows would find all of the tree's people but those who are offstage, and
 // exactly its parents.
 pub spec fn shows(rows: [Row], tree: Tree, offstage: [Face]) -> Bool {
-  (every face: Face { offstage.has(face) or is_drawn(rows, tree, face) })
-    and (every row in rows { not offstage.has(row.face) })
+  (every face: Face { is_drawn(rows, tree, face) != offstage.has(face) })
     and has_no_false_child(rows, tree)
     and every upper in 0..rows.size { has_every_child(rows, tree, upper) }
 }
 
-spec fn is_drawn(rows: [Row], tree: Tree, face: Face) -> Bool {
+pub spec fn is_drawn(rows: [Row], tree: Tree, face: Face) -> Bool {
   any row in rows { not row.is_repeat and tree.is_same(row.face, face) }
 }
 
@@ -57,9 +56,8 @@ spec fn has_child(rows: [Row], tree: Tree, upper: Int, child: Face) -> Bool {
 }
 
 pub fn lay_out(tree: Tree, offstage: [Face]) -> List<Row> {
-  claim if lawful(tree) and every face in offstage { stands_alone(tree, face) } {
-    shows(result, tree, offstage)
-  }
+  spec can_be_shown = lawful(tree) and every face in offstage { stands_alone(tree, face) }
+  claim if can_be_shown { shows(result, tree, offstage) }
 
   var rows = List<Row>()
   founders = people(tree).filter(
@@ -67,6 +65,7 @@ pub fn lay_out(tree: Tree, offstage: [Face]) -> List<Row> {
   )
   for index, founder in founders {
     invariant every done in founders[..index] { is_drawn(rows, tree, done) }
+    invariant every row in rows { not offstage.has(row.face) or has_parent(tree, row.face) }
 
     spec earlier = rows
     add_branch(tree, founder, [], edit rows)
@@ -74,13 +73,15 @@ pub fn lay_out(tree: Tree, offstage: [Face]) -> List<Row> {
   }
 
   prove every face: Face {
-    if not any parent: Face { tree.is_parent(parent, face) } { is_drawn(rows, tree, face) }
+    if can_be_shown and not offstage.has(face) and not has_parent(tree, face) {
+      is_drawn(rows, tree, face)
+    }
   }
 
   prove every face: Face {
-    if lawful(tree) { is_drawn(rows, tree, face) }
+    if can_be_shown and not offstage.has(face) { is_drawn(rows, tree, face) }
   } by {
-    descendants_are_drawn(rows, tree, face)
+    descendants_are_drawn(rows, tree, offstage, face)
   }
 
   rows
@@ -124,6 +125,7 @@ fn add_branch(tree: Tree, face: Face, forks: [Fork], edit rows: List<Row>) {
   claim has_no_false_child(rows, tree)
   claim every upper in top..rows.size { has_every_child(rows, tree, upper) }
   claim every row in rows { is_drawn(rows, tree, row.face) }
+  claim every lower in top + 1..rows.size { has_parent(tree, rows[lower].face) }
 
   is_repeat = rows.any(row => row.face == face)
   rows.push(Row { face, forks, is_repeat })
@@ -137,6 +139,7 @@ fn add_branch(tree: Tree, face: Face, forks: [Fork], edit rows: List<Row>) {
     invariant has_no_false_child(rows, tree)
     invariant every upper in top + 1..rows.size { has_every_child(rows, tree, upper) }
     invariant every row in rows { is_drawn(rows, tree, row.face) }
+    invariant every lower in top + 1..rows.size { has_parent(tree, rows[lower].face) }
     invariant every done in children[..index] { has_child(rows, tree, top, done) }
 
     spec earlier = rows
@@ -153,6 +156,10 @@ fn add_branch(tree: Tree, face: Face, forks: [Fork], edit rows: List<Row>) {
   }
 
   prove has_every_child(rows, tree, top)
+}
+
+spec fn has_parent(tree: Tree, face: Face) -> Bool {
+  any parent: Face { tree.is_parent(parent, face) }
 }
 
 // Whether the next row could still hang below this one.
@@ -178,20 +185,39 @@ proof fn more_rows_lose_nothing(earlier: [Row], later: [Row], tree: Tree) {
   }
 }
 
-proof fn descendants_are_drawn(rows: [Row], tree: Tree, face: Face) {
-  require lawful(tree)
+proof fn descendants_are_drawn(rows: [Row], tree: Tree, offstage: [Face], face: Face) {
+  require lawful(tree), not offstage.has(face)
+  require every other in offstage { stands_alone(tree, other) }
   require every upper in 0..rows.size { has_every_child(rows, tree, upper) }
   require every row in rows { is_drawn(rows, tree, row.face) }
   require every founder: Face {
-    if not any parent: Face { tree.is_parent(parent, founder) } { is_drawn(rows, tree, founder) }
+    if not offstage.has(founder) and not has_parent(tree, founder) { is_drawn(rows, tree, founder) }
   }
 
   claim is_drawn(rows, tree, face)
   decreases oldest - tree.age(face)
 
   prove every parent: Face {
+    if tree.is_parent(parent, face) { not offstage.has(parent) }
+  }
+
+  prove every parent: Face {
     if tree.is_parent(parent, face) { is_drawn(rows, tree, parent) }
   } by {
-    descendants_are_drawn(rows, tree, parent)
+    descendants_are_drawn(rows, tree, offstage, parent)
+  }
+
+  prove every upper in 0..rows.size {
+    if not rows[upper].is_repeat and tree.is_parent(rows[upper].face, face) {
+      has_child(rows, tree, upper, face)
+    }
+  }
+
+  prove every upper in 0..rows.size {
+    if has_child(rows, tree, upper, face) { is_drawn(rows, tree, face) }
+  }
+
+  prove every parent: Face {
+    if tree.is_parent(parent, face) { is_drawn(rows, tree, face) }
   }
 }
