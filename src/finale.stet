@@ -126,7 +126,6 @@ fn print_tree(tree: Tree, plot: [Revelation]) {
   prove drawn.size > 0 and drawn[1..] == drawing.draw(tree, offstage).map(line => "    {line}")
   if not offstage.is_empty() { Console.print(offstage_line(offstage)) }
   prove offstage.is_empty() or screen() == drawn + [offstage_line(offstage)]
-  prove offstage.is_empty() or screen()[1..] == drawn[1..] + [offstage_line(offstage)]
 }
 
 // Leaving faces out loses nobody, and nothing that a reader needs to check the lines.

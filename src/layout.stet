@@ -198,10 +198,6 @@ proof fn descendants_are_drawn(rows: [Row], tree: Tree, offstage: [Face], face: 
   decreases oldest - tree.age(face)
 
   prove every parent: Face {
-    if tree.is_parent(parent, face) { not offstage.has(parent) }
-  }
-
-  prove every parent: Face {
     if tree.is_parent(parent, face) { is_drawn(rows, tree, parent) }
   } by {
     descendants_are_drawn(rows, tree, offstage, parent)
@@ -211,10 +207,6 @@ proof fn descendants_are_drawn(rows: [Row], tree: Tree, offstage: [Face], face: 
     if not rows[upper].is_repeat and tree.is_parent(rows[upper].face, face) {
       has_child(rows, tree, upper, face)
     }
-  }
-
-  prove every upper in 0..rows.size {
-    if has_child(rows, tree, upper, face) { is_drawn(rows, tree, face) }
   }
 
   prove every parent: Face {
