@@ -37,6 +37,17 @@ The game starts by printing its rules and the wordings that it knows. Type a sen
         └─ Blair = Celeste (34)
     The Veteran takes the episode. You 0, Veteran 1.
 
+The tree leaves out the faces that no line of the episode names, and a line under it lists them:
+
+        Thorne (41)
+        └─ Rex (23)
+    Offstage this episode: Blair, Celeste, Delphine and Victor.
+
+Offstage faces have no part in the answer: the tree fits every line without them. A face that nobody
+named still appears if a line needs it as a third party, such as the parent that two siblings share.
+Now and then one that isn't needed stays too, as in `Rex = Victor`, since leaving it out would reword
+or move another row. If nobody was left out, there's no offstage line.
+
 Both writers can bring on the extended family: `c aunt b`, `b niece v`, `r cousin b`,
 `r half-brother b`, `r brother-in-law b` and `r related b`. They can say `r single` or `r only child`,
 and deny a parent, a grandparent, a sibling, a marriage, a blood tie or an identity, as in
@@ -48,8 +59,12 @@ and deny a parent, a grandparent, a sibling, a marriage, a blood tie or an ident
 
 **Proved.**
 - A challenge fails only when a tree that obeys the laws and satisfies every revelation is printed.
-  The drawing has a row for every person, with their age and any spouse. Each child hangs below each
-  of their parents, and below nobody else. All of those rows are printed, in order.
+  The drawing has a row for every person who isn't offstage, with their age and any spouse. Each child
+  hangs below each of their parents, and below nobody else. All of those rows are printed, in order,
+  and then the offstage line if anyone is offstage.
+- Each face is either in the tree or offstage, and never both. The offstage faces are just those that
+  no line names, and that have no parent, child, spouse or other face in the tree. So a face that a
+  line names is always in the tree, and so is any third party that a line rests on.
 - A challenge succeeds only when the lines of a clash are printed, all of them and no others. They
   were all said, and no tree at all satisfies them. None comes from after the plot first broke, and
   none could be left out.
@@ -78,7 +93,10 @@ and deny a parent, a grandparent, a sibling, a marriage, a blood tie or an ident
 - That the extended family changed nothing for plots without it: 2,000 of them are still possible just
   when they were.
 - The last step to the screen: the names in a row, the branches that lead to it, the "see above" rows,
-  the headings, and each line's wording, number and author. Tests read the text of random trees back.
+  the headings, the offstage line's names and their order, and each line's wording, number and author.
+  Tests read the text of random trees back.
+- That a relative whom no line names or needs is cut off and goes offstage. Each cut is checked as the
+  game runs: it's only made if the tree still fits, and the other rows are unchanged.
 - The words that explain a clash. The argument behind them is proved.
 - That your sentence or command is taken to mean what you meant, that you're asked again after a
   refusal, that the turns alternate, and the score.
@@ -98,6 +116,7 @@ Ctrl-C ends the game at once, with no verdict.
 | index, suspicion | What makes the search fast: looking up a fact, and which third party to try next |
 | ages, assembly | Making a tree from the facts that the search has found |
 | knowledge, completeness | The proof that this tree always fits |
+| stage, trimming | Which faces the printed tree leaves out |
 | writing, rival | The computer's lines, and when it challenges |
 | reading, layout, drawing, explanation, guide | Words in and out |
 | script, finale, episode, season, main | The game at the terminal |

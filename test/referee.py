@@ -2,8 +2,8 @@
 """Plays seasons against the built program, and referees them from what it prints.
 
 The laws are written here from the rules screen, and share no code with the game. Each printed
-tree has to obey them and satisfy every line. Each clash has to be made of lines that were said,
-which no tree at all fits when brute_force.py tries them all.
+tree has to obey them and satisfy every line, without the faces that are offstage. Each clash has to
+be made of lines that were said, which no tree at all fits when brute_force.py tries them all.
 """
 import os
 import random
