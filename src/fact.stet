@@ -1,6 +1,6 @@
 // The simple facts that revelations break down into, and the rules that lead from facts to more.
 // Each rule is proved to hold in every lawful tree, so no chain of them can reach a false verdict.
-import ./cast { Age, Face, generation, oldest, youngest }
+import ./cast { Age, Face, cast_size, generation, oldest, youngest }
 import ./premises
 import ./revelation { Bond, Revelation }
 import ./tree { Tree, descends, descent_is_transitive, lawful, related }
@@ -184,28 +184,80 @@ fn denies(denial: Revelation, a: Face, bond: Bond, b: Face) -> Bool {
   }
 }
 
-pub type Topic = identity | ages | descent | blood | household | other
+type Topic = identity | ages | descent | blood | household
 
-// Two facts only combine if they have the same topic, or one is about identity.
-pub fn Fact.topic(self) -> Topic {
+// Two facts only combine if they meet at one face, on one topic. These have a bit for each place
+// where a fact can meet another, as the first of the two and as the second.
+pub data Hooks { first: u32, second: u32 }
+
+fn hook(topic: Topic, face: Face) -> u32 { u32(1) << (cast_size * Int(topic) + Int(face)) }
+
+pub fn Fact.hooks(self) -> Hooks { Hooks { first: @first_hooks(), second: @second_hooks() } }
+
+fn Fact.first_hooks(self) -> u32 {
   match self {
-    :tie(_, :same, _) => :identity
-    :gap(_, _, _) | :at_least(_, _) | :at_most(_, _) => :ages
-    :tie(_, :ancestor | :collateral, _) => :descent
-    :tie(_, :related | :unrelated, _) => :blood
-    :tie(_, :apart, _) | :line(:bond(_, :related | :aunt | :cousin, _)) | :absurd => :other
-    :tie(_, _, _) | :line(_) => :household
+    :tie(a, :same, _) => hook(:identity, a)
+    :gap(_, a, _) | :at_least(a, _) => hook(:ages, a)
+    :tie(a, :ancestor, b) => hook(:descent, a) | hook(:descent, b)
+    :tie(a, :related, _) => hook(:blood, a)
+    :tie(a, :parent, b) => hook(:household, a) | hook(:household, b)
+    :tie(a, :married, _) | :line(:single(a) | :only_child(a)) => hook(:household, a)
+    :line(:bond(a, :not_married | :half_sibling | :not_grandparent | :not_sibling, _)) =>
+      hook(:household, a)
+    else => 0
   }
 }
 
-pub fn Topic.bears_on(self, other: Topic) -> Bool {
+fn Fact.second_hooks(self) -> u32 {
+  match self {
+    :tie(a, tie, b) => hook(:identity, a) | hook(:identity, b) | match tie {
+      :ancestor | :collateral => hook(:descent, a)
+      :unrelated => hook(:blood, a)
+      :parent => hook(:household, a) | hook(:household, b)
+      :not_parent | :married | :twin | :shares_parent => hook(:household, a)
+      :same | :apart | :related => 0
+    }
+    :gap(a, _, _) | :at_least(a, _) | :at_most(a, _) => hook(:ages, a)
+    :line(:bond(a, :grandparent | :sibling | :twin, b)) => hook(:household, a) | hook(:household, b)
+    else => 0
+  }
+}
+
+pub fn Hooks.catch_on(self, other: Hooks) -> Bool {
   claim every first: Fact, second: Fact {
-    if not result and first.topic() == self and second.topic() == other {
-      combine(first, second) is none and combine(second, first) is none
+    if not result and first.hooks() == self and second.hooks() == other {
+      combine(first, second) is none
     }
   }
 
-  self == other or self is :identity or other is :identity
+  prove every first: Fact, second: Fact {
+    if combine(first, second) is not none { (first.first_hooks() & second.second_hooks()) != 0 }
+  } by {
+    facts_meet(first, second)
+  }
+
+  (@first & other.second) != 0
+}
+
+spec fn has_hook(hooks: u32, topic: Topic, face: Face) -> Bool { (hooks & hook(topic, face)) != 0 }
+
+spec fn meet(first: Fact, second: Fact, topic: Topic, face: Face) -> Bool {
+  has_hook(first.first_hooks(), topic, face) and has_hook(second.second_hooks(), topic, face)
+}
+
+proof fn facts_meet(first: Fact, second: Fact) {
+  require combine(first, second) is not none
+  claim (first.first_hooks() & second.second_hooks()) != 0
+
+  match first {
+    :tie(a, :same, _) => prove meet(first, second, :identity, a)
+    :gap(_, a, _) | :at_least(a, _) => prove meet(first, second, :ages, a)
+    :tie(a, :ancestor, b) => prove meet(first, second, :descent, a) or meet(first, second, :descent, b)
+    :tie(a, :related, _) => prove meet(first, second, :blood, a)
+    :tie(a, _, b) => prove meet(first, second, :household, a) or meet(first, second, :household, b)
+    :line(:single(a) | :only_child(a) | :bond(a, _, _)) => prove meet(first, second, :household, a)
+    else => {}
+  }
 }
 
 // Whether the other fact adds nothing to this one.

@@ -1,7 +1,8 @@
 // The solver's working: the facts so far, and all that the rules make of them.
 import ./assembly
+import ./cast { Face }
 import ./completeness { has_link, mirrors }
-import ./fact { Fact, Topic, combine, implied_by }
+import ./fact { Fact, Hooks, combine, implied_by }
 import ./index { Index }
 import ./knowledge {
   facts_run_out, has_combined, has_no_repeat, is_studied, knows, knows_all, most_facts, still_knows,
@@ -16,7 +17,7 @@ import ./tree { Tree }
 // have been combined with each other.
 pub type Notebook {
   entries: List<Frozen<Deduction>> = [],
-  topics: List<Topic> = [],
+  hooks: List<Hooks> = [],
   index: Index = Index.new(),
   studied: Size = 0,
   pub readonly plot: ProofOnly<List<Revelation>>,
@@ -26,8 +27,8 @@ pub type Notebook {
   claim every entry in @entries { entry.follows(@plot, @supposed) }
   // No rule has been left untried on the entries that have been studied.
   claim @studied <= @entries.size and is_studied(@entries.map(entry => entry.fact), @studied)
-  // The topics and the index are only there for speed, and are never stale.
-  claim @topics == @entries.map(entry => entry.fact.topic())
+  // The hooks and the index are only there for speed, and are never stale.
+  claim @hooks == @entries.map(entry => entry.fact.hooks())
   claim every fact: Fact {
     @index.covers(fact) == any entry in @entries { entry.fact.covers(fact) }
   }
@@ -91,7 +92,7 @@ fn Notebook.note(edit self, fact: Fact, take ground: Ground) {
 
   if not @knows(fact) {
     @entries.push(Frozen.of(Deduction { fact, ground }))
-    @topics.push(fact.topic())
+    @hooks.push(fact.hooks())
     @index.add(fact)
   }
 
@@ -111,7 +112,7 @@ pub fn Notebook.study_next(edit self) -> Frozen<Deduction>? {
 
   proof facts_run_out(@facts())
   entry = @entries[@studied]
-  topic = @topics[@studied]
+  hooks = @hooks[@studied]
   first_new = @entries.size
   for index, fact in implied_by(entry.fact) {
     invariant knows_all(@facts(), implied_by(entry.fact)[..index])
@@ -125,12 +126,15 @@ pub fn Notebook.study_next(edit self) -> Frozen<Deduction>? {
       has_combined(@facts(), entry.fact, done) and has_combined(@facts(), done, entry.fact)
     }
 
-    if not topic.bears_on(@topics[index]) { continue }
-    if combine(entry.fact, @entries[index].fact) is some(fact) {
+    if hooks.catch_on(@hooks[index])
+        and combine(entry.fact, @entries[index].fact) is some(fact)
+        and not @knows(fact) {
       @note(fact, :combined(entry, @entries[index]))
     }
 
-    if combine(@entries[index].fact, entry.fact) is some(fact) {
+    if @hooks[index].catch_on(hooks)
+        and combine(@entries[index].fact, entry.fact) is some(fact)
+        and not @knows(fact) {
       @note(fact, :combined(@entries[index], entry))
     }
   }
@@ -164,7 +168,9 @@ fn Notebook.lacks_link(self, open: Fact) -> Bool {
   claim result == not has_link(@facts(), open)
 
   premises.needs_link(open)
-    and not premises.castings(open).any(casting => casting.facts.all(fact => @knows(fact)))
+    and not Face.all.any(
+      link => premises.ways_through(open, link).any(facts => facts.all(fact => @knows(fact)))
+    )
 }
 
 // Returns the tree that has just the ties that are known.

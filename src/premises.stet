@@ -104,6 +104,11 @@ pub fn castings(fact: Fact) -> List<Casting> {
 
   claim result.is_empty() == not needs_link(fact)
   claim every casting in result { ways_through(fact, casting.link).has(casting.facts) }
+  claim every link: Face {
+    every facts in ways_through(fact, link) {
+      any casting in result { casting.facts == facts }
+    }
+  }
 
   var found = List<Casting>()
   for index, link in Face.all {
