@@ -102,7 +102,7 @@ and deny a parent, a grandparent, a sibling, a marriage, a blood tie or an ident
   refusal, that the turns alternate, and the score.
 - The rest of how the computer chooses its lines: that it writes every kind both honestly and as a
   plant, and that a higher rank is harder to fool.
-- That no reply or verdict takes over a second. test/speed.stet times the hardest plots that we know of.
+- That no reply or verdict takes over a second. test/speed.sh times the hardest plots that we know of.
 
 Ctrl-C ends the game at once, with no verdict.
 
