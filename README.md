@@ -55,53 +55,54 @@ and deny a parent, a grandparent, a sibling, a marriage, a blood tie or an ident
 
 ## What you can rely on
 
-"Possible" means what src/tree.stet says: a tree of the six faces that obeys the laws.
+A tree "fits" a plot if it's made of the six faces, obeys the laws and makes every line true, as
+src/tree.stet defines those. A "clash" is a set of lines that no tree fits.
 
 **Proved.**
-- A challenge fails only when a tree that obeys the laws and satisfies every revelation is printed.
-  The drawing has a row for every person who isn't offstage, with their age and any spouse. Each child
-  hangs below each of their parents, and below nobody else. All of those rows are printed, in order,
-  and then the offstage line if anyone is offstage.
-- Each face is either in the tree or offstage, and never both. The offstage faces are just those that
-  no line names, and that have no parent, child, spouse or other face in the tree. So a face that a
-  line names is always in the tree, and so is any third party that a line rests on.
-- A challenge succeeds only when the lines of a clash are printed, all of them and no others. They
-  were all said, and no tree at all satisfies them. None comes from after the plot first broke, and
-  none could be left out.
+- A challenge fails only when a tree that fits the plot is printed. Everyone who isn't offstage has a
+  row, with their age and any spouse. Each child hangs below each of their parents, and nobody else.
+- Each face is either in the tree or offstage, and never both. A face is offstage just when no line
+  names it, and it has no parent, child, spouse or other face in the tree. If any face is, the offstage
+  line follows the tree.
+- A challenge succeeds only when a clash is printed. Its lines were all said, none of them came after
+  the plot first broke, and none could be left out.
 - In a tree that fits a plot, nobody is their own ancestor, and two faces seen together are never one
   person.
-- In any tree, exactly one of a line and its denial is true, so a plot that has both is impossible.
-- The solver comes to an end on every plot, and unless its effort is limited, with a right answer.
-  Each answer is still checked as the game runs, and it's proved that the check never fails.
-- An episode is only ever won by settling a challenge, for the writer who made it, and on just the
-  lines that were shown. One that has a line ends with a tree or a clash for those lines, even if you
-  quit, or the input ends or can't be read.
-- The computer never challenges a plot if the tree that it has in mind fits, or if its limited check
-  finds one. It keeps the tree, or the clash, for its own last line until its next turn.
-- The computer always challenges if it has a clash in mind, if its check finds one, or if your line
-  clashes with a single earlier one. It never writes such a line itself while it has any other left.
-- A line that's refused never goes into the plot, and a new line that has been read always does. A
-  challenge that has been made is always settled.
-- An episode never panics, with two exceptions that are only tested: running out of stack, and one
-  index in the code that reads an age.
+- In any tree, exactly one of a line and its denial is true, so no tree fits a plot that has both.
+- The solver always finishes, and its answer is right. Only the computer's limited checks can give up
+  without one.
+- An episode is only won through a challenge, which is always settled, on just the lines that were
+  shown. The challenger loses if some tree fits those lines, and otherwise wins.
+- An episode that has a line ends with a tree or a clash, even if you quit, or the input ends or can't
+  be read.
+- After each of its own lines, the computer remembers a tree that fits the plot, or else a clash. It
+  never challenges if that tree still fits, or if its limited check finds one that does.
+- The computer always challenges if it remembers a clash, if its check finds one, or if your line
+  clashes with a single earlier line. Its own line never clashes with a single earlier one, unless
+  every line that's left would.
+- A line that the game refuses never goes into the plot. One that it understands always does, unless
+  it counts as a rerun. Which lines it understands, and which count as reruns, is only tested.
+- An episode never crashes, unless it runs out of stack or memory. One step in reading an age is left
+  out of that proof, and is only tested.
 
 **Only tested.**
 - That src/tree.stet has the laws and the meanings that the rules and the help give. test/referee.py
   plays 260 seasons as a careless, an honest, a bluffing and a quitting player. It checks each printed
   tree by its own copy of the laws, and each printed clash by trying every family tree that they allow
   (test/brute_force.py).
-- That the extended family changed nothing for plots without it: 2,000 of them are still possible just
-  when they were.
-- The last step to the screen: the names in a row, the branches that lead to it, the "see above" rows,
+- That your sentence or command is taken to mean what you meant, and that you're asked again after a
+  refusal.
+- That the turns alternate, the right winner is announced, and the score adds up.
+- The exact text on the screen: the names in a row, the branches that lead to it, the "see above" rows,
   the headings, the offstage line's names and their order, and each line's wording, number and author.
   Tests read the text of random trees back.
-- That a relative whom no line names or needs is cut off and goes offstage. Each cut is checked as the
-  game runs: it's only made if the tree still fits, and the other rows are unchanged.
+- That a relative whom no line names or needs goes offstage. The game checks each time that the tree
+  still fits without them and that the other rows are unchanged, and otherwise leaves them in.
 - The words that explain a clash. The argument behind them is proved.
-- That your sentence or command is taken to mean what you meant, that you're asked again after a
-  refusal, that the turns alternate, and the score.
 - The rest of how the computer chooses its lines: that it writes every kind both honestly and as a
   plant, and that a higher rank is harder to fool.
+- That the extended family changed nothing for plots without it: 2,000 of them are still possible just
+  when they were.
 - That no reply or verdict takes over a second. test/speed.sh times the hardest plots that we know of.
 
 Ctrl-C ends the game at once, with no verdict.
