@@ -104,6 +104,7 @@ src/tree.stet defines those. A "clash" is a set of lines that no tree fits.
 - That the extended family changed nothing for plots without it: 2,000 of them are still possible just
   when they were.
 - That no reply or verdict takes over a second. test/speed.sh times the hardest plots that we know of.
+  It also counts their work, which doesn't vary from run to run, and fails well before that doubles.
 
 Ctrl-C ends the game at once, with no verdict.
 

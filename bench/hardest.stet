@@ -1,4 +1,5 @@
-// No reply or verdict takes over a second, even on the hardest kinds of plot that we know of.
+// Replies and verdicts on the hardest kinds of plot that we know of. main checks that none takes
+// over a second, and work.py counts their work.
 import random { Rng }
 import /src/finale
 import /src/revelation { Revelation }
@@ -19,38 +20,45 @@ fn Theme.has(self, line: Revelation) -> Bool {
   }
 }
 
-// The work is the same each time, so a slow try is repeated in case the machine was busy.
-fn within_a_second(job: Str, plot: [Revelation], work: fn()) {
-  for _ in 0..3 {
-    start = Clock.monotonic()
-    work()
-    if Clock.monotonic() - start <= 1s { return }
-  }
+type Task = verdict | reply(pitches: List<Revelation>, plants: List<Revelation>)
+data Job { theme: Theme, plot: List<Revelation>, task: Task }
 
-  panic("{job} took over a second after: {plot.map(line => line.sentence()).join(". ")}")
+fn Job.title(self) -> Text {
+  "{if @task is :verdict { "verdict" } else { "reply" }} on {@theme.name}"
 }
 
-fn time_verdict(plot: [Revelation]) {
-  script = Script { rank: :showrunner, opener: :player, plot }
-  within_a_second("a verdict", plot, () => { _ = finale.print_verdict(script) })
+fn Job.run(self) {
+  match @task {
+    :verdict => {
+      _ = finale.print_verdict(Script { rank: :showrunner, opener: :player, plot: @plot })
+    }
+    :reply(pitches, plants) => reply(@plot, pitches, plants)
+  }
 }
 
 // The slowest replies are those that look for a plant or a cover-up, and settle for less.
-fn time_reply(plot: [Revelation], edit rng: Rng) {
-  pitches = writing.pitch(plot, edit rng)
-  within_a_second("a reply", plot, () => {
-    wanted = match judge_fully(plot) {
-      :possible(tree) => writing.plant(plot, writing.pitch_plants(plot, tree, edit rng), 4)
-      :impossible(_) => writing.cover_up(plot, pitches)
-    }
+fn reply(plot: [Revelation], pitches: [Revelation], plants: [Revelation]) {
+  wanted = match judge_fully(plot) {
+    :possible(_) => writing.plant(plot, plants, 4)
+    :impossible(_) => writing.cover_up(plot, pitches)
+  }
 
-    line = wanted else writing.safest(plot, pitches) else panic("no line is left")
-    Console.print("{line.sentence()}: {judge_fully(plot + [line]) is :possible(_)}")
-  })
+  line = wanted else writing.safest(plot, pitches) else panic("no line is left")
+  Console.print("{line.sentence()}: {judge_fully(plot + [line]) is :possible(_)}")
+}
+
+fn reply_job(theme: Theme, plot: [Revelation], edit rng: Rng) -> Job {
+  pitches = writing.pitch(plot, edit rng)
+  plants = match judge_fully(plot) {
+    :possible(tree) => writing.pitch_plants(plot, tree, edit rng)
+    :impossible(_) => []
+  }
+
+  Job { theme, plot, task: :reply(pitches, plants) }
 }
 
 // Says all of a theme's lines that fit together, and then one that doesn't.
-fn play_out(theme: Theme, edit rng: Rng) {
+fn play_out(theme: Theme, edit rng: Rng, edit jobs: List<Job>) {
   var lines = revelation.all().filter(line => theme.has(line)), plot = List<Revelation>()
   var bluff: Revelation? = none
   rng.shuffle(edit lines)
@@ -58,22 +66,40 @@ fn play_out(theme: Theme, edit rng: Rng) {
     if line.find_in(plot) is not none { continue }
     plot.push(line)
     if judge_fully(plot) is :possible(_) {
-      if plot.size % 10 == 0 { time_reply(plot, edit rng) }
+      if plot.size % 10 == 0 { jobs.push(reply_job(theme, plot, edit rng)) }
     } else {
       bluff = plot.pop()
     }
   }
 
-  time_reply(plot, edit rng)
-  time_verdict(plot)
-  plot.push(bluff else panic("every line fits"))
-  time_reply(plot, edit rng)
-  time_verdict(plot)
+  broken = plot + [bluff else panic("every line fits")]
+  for ending in [plot, broken] {
+    jobs.push(reply_job(theme, ending, edit rng))
+    jobs.push(Job { theme, plot: ending, task: :verdict })
+  }
+}
+
+fn hardest_jobs() -> List<Job> {
+  var rng = random.new(1), jobs = List<Job>()
+  for theme in Theme.all {
+    for _ in 0..2 { play_out(theme, edit rng, edit jobs) }
+  }
+
+  jobs
+}
+
+// The work is the same each time, so a slow try is repeated in case the machine was busy.
+fn check_time(job: Job) {
+  for _ in 0..3 {
+    start = Clock.monotonic()
+    job.run()
+    if Clock.monotonic() - start <= 1s { return }
+  }
+
+  said = job.plot.map(line => line.sentence()).join(". ")
+  panic("a {job.title()} took over a second after: {said}")
 }
 
 fn main() {
-  var rng = random.new(1)
-  for theme in Theme.all {
-    for _ in 0..2 { play_out(theme, edit rng) }
-  }
+  for job in hardest_jobs() { check_time(job) }
 }

@@ -3,5 +3,10 @@
 # hardest.stet would be built for development, and run at about half of the game's speed.
 set -eu
 
-stet build "$(dirname "$0")/../bench/hardest.stet" -o hardest
-./hardest
+bench="$(dirname "$0")/../bench"
+stet build "$bench/hardest.stet" -o hardest
+./hardest > endings
+
+# The clock is too noisy to show a smaller slowdown, so the work is counted too. That keeps every
+# core busy, which is why it comes after the timing and isn't a script of its own.
+python3 "$bench/work.py"
