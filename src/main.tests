@@ -133,3 +133,20 @@ test "a plot hole has no offstage line" with scenarios {
     The Veteran takes the episode. You 0, Veteran 1.
     """)
 }
+
+test "a case that's summed up cites the lines that it uses" with scenarios {
+  expect season_with(442, "r cousin t\nr back\n!\n").contains("""
+    Plot hole! No family tree fits this:
+       1. Veteran: Blair is married to Victor.
+       2. You:     Rex is Thorne's cousin.
+       4. You:     Rex is back from the dead.
+    Here's why:
+        Cousins take five people: the pair, a parent each, and a shared grandparent.
+        Rex is back from the dead, so someone is Rex's other face.
+        Suppose it's Thorne.
+          Rex is really Thorne, but Rex is Thorne's cousin.
+        Suppose it's Victor.
+          Rex is Thorne's cousin, but every choice for the parent of Rex who is Thorne's aunt or uncle ends in a clash (lines 1 and 2).
+    You take the episode. You 1, Veteran 0.
+    """)
+}
