@@ -1,4 +1,6 @@
+import random
 import ./reading
+import ./revelation
 
 fn script_of(lines: [Str]) -> Script {
   Script { rank: :intern, opener: :computer, plot: lines.map(line => reading.read(line)) }
@@ -79,4 +81,46 @@ test "a writer who adds to a broken plot loses, and the first clash is printed" 
 
 test "the player wins by challenging a broken plot" {
   expect settle(script_of(["Rex is Victor", "Rex is 30", "Victor is 31"])) == :player
+}
+
+data PlotHole { plot: List<Revelation>, clash: Clash, why: List<Text> }
+
+// Prints the verdicts on many random plots, and returns those that were impossible.
+fn plot_holes(seed: Int) -> List<PlotHole> {
+  var rng = random.new(seed), holes = List<PlotHole>()
+  lines = revelation.all().filter(line => line is not :aged(_, age) or age % 9 == 0)
+  for _ in 0..10 {
+    plot = rng.sample(lines, 10)
+    :impossible(clash) =
+      print_verdict(Script { rank: :intern, opener: :player, plot }) else continue
+    rows = Console.print.calls.map(call => call.args.t)
+    heading = rows.find_last_where(row => row == why_heading) else panic("no explanation")
+    holes.push(PlotHole { plot, clash, why: rows[heading + 1..] })
+  }
+
+  holes
+}
+
+fn is_used_by(line: Revelation, step: Str) -> Bool {
+  if line is :bond(a, :same, b) and step.ends_with("so they can't be one person.") {
+    return step.contains(a.title) and step.contains(b.title)
+  }
+
+  not step.contains("Suppose")
+    and [",", ".", " and"].any(end => step.contains(line.sentence() + end))
+}
+
+fn numbers_cited(step: Str) -> List<Int> {
+  citation = step.cut('(').1 else return []
+  citation.split_in(ascii_set(" ,)")).filter_map(word => word.to_int())
+}
+
+test "each line of a clash is used by a step or cited, and no other is cited" (seed: u32) {
+  for hole in plot_holes(seed) {
+    cited = hole.why.flat_map(step => numbers_cited(step)).map(number => hole.plot[number - 1])
+    expect cited.all(line => hole.clash.lines.has(line))
+    for line in hole.clash.lines {
+      expect cited.has(line) or hole.why.any(step => is_used_by(line, step))
+    }
+  }
 }
