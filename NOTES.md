@@ -28,6 +28,7 @@
     never in both.
 12. A face that a line of the episode names is always in the printed tree.
 13. Leaving faces out changes none of the computer's moves, and no episode's winner.
+14. Every line of a printed clash is used by a step of its explanation, or is cited there by number.
 
 ## Other rules
 - There are no outsiders. Any third party that a line needs is one of the six faces. A person's mother
@@ -60,8 +61,9 @@
 - When its check runs out of effort, the computer may challenge on a hunch, more often in a long plot.
 - If the computer finds out that it was fooled after it let a line pass, it writes on as if nothing
   were wrong, and challenges at its next turn.
-- The clash that's printed ends with the line where the plot first broke. Its explanation sums up
-  cases within cases in one sentence.
+- The clash that's printed ends with the line where the plot first broke.
+- A sentence that sums up cases also cites the lines behind the earlier steps that it builds on. It
+  doesn't cite a line just for having led to the supposition above it.
 - Every printed tree leaves out the faces that no line of the episode names, but for those of the two
   open questions. A denial names its faces, and a refused line names nobody. The rows that remain keep
   their order, ages and wording.

@@ -48,6 +48,10 @@ named still appears if a line needs it as a third party, such as the parent that
 Now and then one that isn't needed stays too, as in `Rex = Victor`, since leaving it out would reword
 or move another row. If nobody was left out, there's no offstage line.
 
+After a plot hole, "Here's why" argues from the lines that clash, case by case if it has to. Cases
+within cases aren't spelled out. One sentence sums them up, and gives the numbers of the lines that
+it and they use, as in "ends in a clash (lines 1 and 2)."
+
 Both writers can bring on the extended family: `c aunt b`, `b niece v`, `r cousin b`,
 `r half-brother b`, `r brother-in-law b` and `r related b`. They can say `r single` or `r only child`,
 and deny a parent, a grandparent, a sibling, a marriage, a blood tie or an identity, as in
@@ -98,7 +102,8 @@ src/tree.stet defines those. A "clash" is a set of lines that no tree fits.
   Tests read the text of random trees back.
 - That a relative whom no line names or needs goes offstage. The game checks each time that the tree
   still fits without them and that the other rows are unchanged, and otherwise leaves them in.
-- The words that explain a clash. The argument behind them is proved.
+- The words that explain a clash, and that they use or cite each of its lines. The argument behind them
+  is proved, and so is finding the numbers of just the lines that a summed-up case rests on.
 - The rest of how the computer chooses its lines: that it writes every kind both honestly and as a
   plant, and that a higher rank is harder to fool.
 - That the extended family changed nothing for plots without it: 2,000 of them are still possible just
@@ -120,5 +125,5 @@ Ctrl-C ends the game at once, with no verdict.
 | knowledge, completeness | The proof that this tree always fits |
 | stage, trimming | Which faces the printed tree leaves out |
 | writing, rival | The computer's lines, and when it challenges |
-| reading, layout, drawing, explanation, guide | Words in and out |
+| reading, layout, drawing, explanation, prose, guide | Words in and out |
 | script, finale, episode, season, main | The game at the terminal |

@@ -1,4 +1,5 @@
 // The faces that the writers share. Several faces may turn out to be one person.
+import ./prose
 
 pub table Sex | parent: Str | child: Str | sibling: Str | aunt: Str {
   woman       | "mother"    | "daughter" | "sister"     | "aunt"
@@ -26,12 +27,7 @@ pub const generation = 18
 pub type Age = Int where youngest <= it <= oldest
 
 // Lists the titles as a sentence would: "Blair, Rex and Victor".
-pub fn list_titles(faces: [Face]) -> Text {
-  last = faces.last() else return ""
-  if faces.size == 1 { return last.title }
-  others = faces[..faces.size - 1].map(face => face.title).join(", ")
-  "{others} and {last.title}"
-}
+pub fn list_titles(faces: [Face]) -> Text { prose.list(faces.map(face => "{face.title}")) }
 
 expect Face.all.size == cast_size
 expect Set.of(Face.all.map(face => face.title[0])).size == cast_size

@@ -2,13 +2,15 @@
 import ./cast { Face, oldest }
 import ./fact { Fact, Tie }
 import ./premises { Casting, oldest_child }
+import ./prose
 import ./refutation { Deduction, Refutation }
 import ./revelation { Revelation }
 import ./verdict { Clash }
 
 // Returns the argument as sentences, with each case of it indented. Cases within cases can run to
 // hundreds of lines, so those are only summed up, after a word on what the distant kinships take.
-pub fn explain(clash: Clash) -> List<Text> {
+// `plot` is the whole episode, which gives the lines their numbers.
+pub fn explain(clash: Clash, plot: [Revelation]) -> List<Text> {
   proved require clash.argument.keeps_rules()
   claim never panics except ["deep recursion"]
 
@@ -19,7 +21,7 @@ pub fn explain(clash: Clash) -> List<Text> {
     }
   }
 
-  demands + argue(clash.argument)
+  demands + argue(clash.argument, plot)
 }
 
 // Says what a line takes, if that's more than one third party.
@@ -35,32 +37,61 @@ fn demand(line: Revelation) -> Text? {
   }
 }
 
-fn argue(argument: Refutation) -> List<Text> {
+fn argue(argument: Refutation, plot: [Revelation]) -> List<Text> {
   proved require argument.keeps_rules()
 
-  :whoever_links(open, cases) = argument else return explain_case(argument)
+  :whoever_links(open, cases) = argument else return explain_case(argument, plot)
   var sentences = List<Text>()
   narrate(open, edit sentences)
   sentences.push("{reason(open)}, so someone is {open_role(open.fact)}.")
   for index, casting in premises.castings(open.fact) {
     sentences.push("Suppose {supposition(open.fact, casting)}.")
-    for sentence in explain_case(cases[index]) { sentences.push("  {sentence}") }
+    for sentence in explain_case(cases[index], plot) { sentences.push("  {sentence}") }
   }
 
   sentences
 }
 
-fn explain_case(argument: Refutation) -> List<Text> {
+fn explain_case(argument: Refutation, plot: [Revelation]) -> List<Text> {
   var sentences = List<Text>()
   match argument {
     :absurd(contradiction) => narrate(contradiction, edit sentences)
     :whoever_links(open, _) => {
       narrate(open, edit sentences)
-      sentences.push("{reason(open)}, but every choice for {open_role(open.fact)} ends in a clash.")
+      summary = "{reason(open)}, but every choice for {open_role(open.fact)} ends in a clash"
+      sentences.push("{summary}{citation(line_numbers(argument, plot))}.")
     }
   }
 
   sentences
+}
+
+// Returns the numbers of just the lines that the argument rests on, in rising order.
+fn line_numbers(argument: Refutation, plot: [Revelation]) -> List<Int> {
+  claim every number in result {
+    1 <= number <= plot.size and argument.needs(:line(plot[number - 1]))
+  }
+
+  claim every position, line in plot {
+    if argument.needs(:line(line)) { result.has(position + 1) }
+  }
+
+  claim every index in 1..result.size { result[index - 1] < result[index] }
+
+  var numbers = List<Int>()
+  for position, line in plot {
+    if argument.cites(line) { numbers.push(position + 1) }
+  }
+
+  numbers
+}
+
+fn citation(numbers: [Int]) -> Text {
+  match numbers {
+    [] => ""
+    [only] => " (line {only})"
+    else => " (lines {prose.list(numbers.map(number => "{number}"))})"
+  }
 }
 
 // A name is enough, unless one face could be the link in several ways.

@@ -4,8 +4,9 @@ import ./revelation
 import ./verdict
 
 fn why(script: [Str]) -> Text {
-  :impossible(clash) = verdict.judge(script.map(line => reading.read(line))) else return "no clash"
-  explain(clash).join("\n")
+  plot = script.map(line => reading.read(line))
+  :impossible(clash) = verdict.judge(plot) else return "no clash"
+  explain(clash, plot).join("\n")
 }
 
 test "a chain of deductions is told in order" {
@@ -67,10 +68,26 @@ test "a kinship is still explained if the cases about it are only summed up" {
     Cousins take five people: the pair, a parent each, and a shared grandparent.
     Victor is back from the dead, so someone is Victor's other face.
     Suppose it's Rex.
-      Celeste is back from the dead, but every choice for Celeste's other face ends in a clash.
+      Celeste is back from the dead, but every choice for Celeste's other face ends in a clash (lines 1 and 2).
     Suppose it's Thorne.
-      Celeste is back from the dead, but every choice for Celeste's other face ends in a clash.
+      Celeste is back from the dead, but every choice for Celeste's other face ends in a clash (lines 1 and 2).
     """
+}
+
+test "a summed-up case cites only its own lines, and not the line that led to its supposition" {
+  summaries = why(["d married v", "t cousin v", "r 40", "c mother r", "b 86"])
+    .lines()
+    .filter(sentence => sentence.contains("ends in a clash"))
+  expect summaries.map(sentence => sentence.trim()).join("\n") == """
+    Celeste is Victor's aunt, but every choice for the parent of Victor who is Celeste's sibling ends in a clash (lines 1, 4 and 5).
+    Rex is Victor's uncle, but every choice for the parent of Victor who is Rex's sibling ends in a clash (lines 1, 4 and 5).
+    """
+}
+
+test citation {
+  [2]       => " (line 2)"
+  [1, 2]    => " (lines 1 and 2)"
+  [1, 2, 6] => " (lines 1, 2 and 6)"
 }
 
 test "each way of being related gets a case" {
@@ -88,7 +105,7 @@ test "any clash is explained, and ends in its contradiction" (seed: u32) {
   var rng = random.new(seed)
   plot = rng.sample(revelation.all().filter(line => line is not :aged(_, age) or age % 9 == 0), 8)
   :impossible(clash) = verdict.judge(plot) else return
-  last = explain(clash).last() else panic("no explanation")
+  last = explain(clash, plot).last() else panic("no explanation")
   expect last.contains(", but ")
     or last.contains("But nobody")
     or last.ends_with("can't be one person.")

@@ -163,5 +163,5 @@ fn print_clash(script: Script, clash: Clash) {
   }
 
   Console.print(why_heading)
-  for sentence in explanation.explain(clash) { Console.print("    {sentence}") }
+  for sentence in explanation.explain(clash, script.plot) { Console.print("    {sentence}") }
 }

@@ -154,6 +154,7 @@ pub fn Refutation.supposes_any(self, facts: [Fact]) -> Bool {
 
 fn Refutation.rests_on(self, given: Given) -> Bool {
   claim if @needs(given) { result }
+  claim if result and given is :line(_) { @needs(given) }
 
   match self {
     :absurd(deduction) => deduction.rests_on(given)
