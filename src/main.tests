@@ -150,3 +150,19 @@ test "a case that's summed up cites the lines that it uses" with scenarios {
     You take the episode. You 1, Veteran 0.
     """)
 }
+
+test "the Showrunner sees through a bluff of two short cases" with scenarios {
+  with_game(() => {
+    output = run_command("--rival showrunner --seed 74", input: "d older b\nc is b\n").stdout
+    expect output.contains("   3. Showrunner: Rex is Victor's grandfather.")
+    expect output.contains("""
+      The Showrunner slams the script down. "Show me how that makes sense!"
+      Plot hole! No family tree fits this:
+         1. Showrunner: Delphine is back from the dead.
+         2. You:        Delphine is older than Blair.
+         4. You:        Celeste is really Blair.
+      Here's why:
+      """)
+    expect output.contains("The Showrunner takes the episode. You 0, Showrunner 1.")
+  })
+}
