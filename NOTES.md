@@ -29,6 +29,8 @@
 12. A face that a line of the episode names is always in the printed tree.
 13. Leaving faces out changes none of the computer's moves, and no episode's winner.
 14. Every line of a printed clash is used by a step of its explanation, or is cited there by number.
+15. With the same seed and the same accepted lines, the Veteran makes the same moves as it does today,
+    and the same writer wins each episode.
 
 ## Other rules
 - There are no outsiders. Any third party that a line needs is one of the six faces. A person's mother
@@ -59,6 +61,7 @@
 - Until the computer has no honest line left, it never plants a clash whose argument needs cases
   within cases.
 - When its check runs out of effort, the computer may challenge on a hunch, more often in a long plot.
+  The Intern seldom does.
 - If the computer finds out that it was fooled after it let a line pass, it writes on as if nothing
   were wrong, and challenges at its next turn.
 - The clash that's printed ends with the line where the plot first broke.

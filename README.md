@@ -13,6 +13,9 @@ well-buried bluff can get past it. The first to win three episodes gets the show
     tmp/main --rival intern      # the easiest to fool. The hardest is showrunner
     tmp/main --seed 1            # the same replies to the same lines
 
+Of random bluffs from line 4 on that clash with no single other line, the Intern lets at least 85%
+pass, and the Showrunner from 25% to 50%. The Veteran is in between.
+
 The game starts by printing its rules and the wordings that it knows. Type a sentence such as
 `Victor is Blair's father`, or just `v father b`. The other commands are `challenge` (or `!`),
 `recap`, `rules`, `help` and `quit`. With `--seed 1`, where `>` marks what you type:
@@ -105,7 +108,8 @@ src/tree.stet defines those. A "clash" is a set of lines that no tree fits.
 - The words that explain a clash, and that they use or cite each of its lines. The argument behind them
   is proved, and so is finding the numbers of just the lines that a summed-up case rests on.
 - The rest of how the computer chooses its lines: that it writes every kind both honestly and as a
-  plant, and that a higher rank is harder to fool.
+  plant, and that a higher rank is harder to fool. The Intern's and the Showrunner's shares are measured
+  on 1,200 bluffs each, and the Veteran's answers to 200 are pinned.
 - That the extended family changed nothing for plots without it: 2,000 of them are still possible just
   when they were.
 - That no reply or verdict takes over a second. test/speed.sh times the hardest plots that we know of.

@@ -8,19 +8,21 @@ import ./tree { Tree, is_impossible }
 import ./verdict { Verdict, is_right, judge_fully, judge_within }
 import ./writing { clashes_with_one, is_left }
 
-// `diligence` is the solver's steps for each line of a plot that's being checked. `subtlety` is the
-// fewest lines in the clash of a planted contradiction.
-pub table Rank | title: Str   | diligence: Size | subtlety: Size {
-  intern       | "Intern"     | 3               | 3
-  veteran      | "Veteran"    | 5               | 3
-  showrunner   | "Showrunner" | 9               | 4
+// A check of a plot gets `base_steps` of the solver, and `diligence` more for each line. A short
+// plot leaves more open, so a clash in it takes longer to find, and it gets at least `zeal` divided
+// by its lines. `nerve` is what each line adds to the chance of a challenge on a hunch. `subtlety`
+// is the fewest lines in the clash of a planted contradiction.
+pub table Rank | title: Str | base_steps: Size | diligence: Size | zeal: Size | nerve: F64
+    | subtlety: Size {
+  intern     | "Intern"     | 4  | 2 | 0    | 0.005 | 3
+  veteran    | "Veteran"    | 12 | 5 | 0    | 0.025 | 3
+  showrunner | "Showrunner" | 12 | 9 | 1800 | 0.025 | 4
 }
-
-const base_steps = 12
 
 // The rival always sees through any two lines, so a plot that short is checked in full.
 pub fn Rank.effort(self, plot: [Revelation]) -> Effort {
-  if plot.size <= 2 { :unlimited } else { :steps(base_steps + @diligence * plot.size) }
+  if plot.size <= 2 { return :unlimited }
+  :steps(max(@base_steps + @diligence * plot.size, @zeal / plot.size))
 }
 
 // `belief` is the verdict on the plot as it stood after the rival's own last line.
@@ -100,14 +102,14 @@ pub fn Rival.respond(edit self, plot: [Revelation]) -> Move {
   is_challenging = match @opinion(plot) {
     :consistent => false
     :broken => true
-    :unsure => @rng.chance(hunch_chance(plot))
+    :unsure => @rng.chance(@rank.hunch_chance(plot))
   }
 
   if is_challenging { :challenge } else { :reveal(@write(plot)) }
 }
 
 // The longer a plot, the likelier it is that something in it is wrong.
-fn hunch_chance(plot: [Revelation]) -> F64 { min(0.025 * F64(plot.size - 1), 0.5) }
+fn Rank.hunch_chance(self, plot: [Revelation]) -> F64 { min(@nerve * F64(plot.size - 1), 0.5) }
 
 // Plants grow likelier too, which brings a long episode to a head.
 fn plant_chance(plot: [Revelation]) -> F64 { min(0.15 + 0.03 * F64(plot.size), 0.8) }

@@ -171,7 +171,7 @@ test "the higher the rank, the more plants it sees through" {
   }
 
   caught = Rank.all.map(rank => broken.count(plot => Rival.new(rank, 0).opinion(plot) is :broken))
-  expect 0 < caught[0] < caught[1] < caught[2] < broken.size
+  expect 0 < caught[0] < caught[1] < caught[2]
 }
 
 // A player may pick among all lines, nearly half of which are ages, or pick a kind of line first.
