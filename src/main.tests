@@ -166,3 +166,48 @@ test "the Showrunner sees through a bluff of two short cases" with scenarios {
     expect output.contains("The Showrunner takes the episode. You 0, Showrunner 1.")
   })
 }
+
+test "a second family that no line needs is offstage" with scenarios {
+  expect trees(3121, "v uncle b\n!\n")[0] == """
+        Celeste (79)
+        ├─ Victor (61)
+        └─ Thorne (52)
+           └─ Blair (34)
+    Offstage this episode: Delphine and Rex.
+    The Veteran takes the episode. You 0, Veteran 1.
+    """
+}
+
+test "rows are reworded to leave out a spare face" with scenarios {
+  expect trees(1351, "v stepfather t\n!\n")[0] == """
+        Victor (61), married to Blair = Delphine
+        Blair = Delphine (56), married to Victor
+        └─ Thorne (38)
+    Offstage this episode: Celeste and Rex.
+    The Veteran takes the episode. You 0, Veteran 1.
+    """
+}
+
+test "rows are moved to leave out a spare parent" with scenarios {
+  expect trees(3507, "d not related c\nb sister v\n!\n")[0] == """
+        Celeste (97)
+        Delphine (79)
+        ├─ Victor (61)
+        └─ Blair (34)
+    Offstage this episode: Rex and Thorne.
+    The Veteran takes the episode. You 0, Veteran 1.
+    """
+}
+
+test "the parents that the lines need stay, though no line names them" with scenarios {
+  expect trees(10, "r brother b\n!\n")[0] == """
+        Victor (61)
+        └─ Blair (34)
+        Celeste (56)
+        ├─ Thorne (38)
+        ├─ Blair (see above)
+        └─ Rex (33)
+    Offstage this episode: Delphine.
+    The Veteran takes the episode. You 0, Veteran 1.
+    """
+}
