@@ -2,15 +2,17 @@
 """Plays seasons against the built program, and referees them from what it prints.
 
 The laws are written here from the rules screen, and share no code with the game. Each printed
-tree has to obey them and satisfy every line, without the faces that are offstage. Each clash has to
-be made of lines that were said, which no tree at all fits when brute_force.py tries them all.
+tree has to obey them and satisfy every line, without the faces that are offstage, and have no
+faces to spare. Each clash has to be made of lines that were said, which no tree at all fits when
+brute_force.py tries them all.
 """
+import copy
 import os
 import random
 import re
 import subprocess
 import threading
-from itertools import takewhile
+from itertools import combinations, takewhile
 
 from brute_force import FACES, WOMEN, is_possible, parse
 
@@ -69,6 +71,23 @@ class Tree:
         for person in self.age.keys() & set(FACES) - named:
             has_child = any(person in parents for parents in self.parents.values())
             assert has_child or self.parents[person] or self.spouse[person], f"bystander: {person}"
+
+    def without(self, faces):
+        """Those who remain keep their ages, and their ties to each other."""
+        left = {person: " = ".join(x for x in person.split(" = ") if x not in faces) for person in self.age}
+        left = {old: new for old, new in left.items() if new}
+        tree = copy.copy(self)
+        tree.age = {new: self.age[old] for old, new in left.items()}
+        tree.spouse = {new: left.get(self.spouse[old]) for old, new in left.items()}
+        tree.parents = {new: {left[x] for x in self.parents[old] if x in left} for old, new in left.items()}
+        tree.who = {face: left[person] for face, person in self.who.items() if face not in faces}
+        return tree
+
+    def check_nobody_is_spare(self, lines):
+        unnamed = [face for face in self.who if not any(face in line for line in lines)]
+        for size in range(1, len(unnamed) + 1):
+            for group in combinations(unnamed, size):
+                assert not all(map(self.without(group).satisfies, lines)), f"spare faces: {group}"
 
     def check_laws(self):
         for person, parents in self.parents.items():
@@ -146,6 +165,7 @@ def referee(episode):
         tree.check_laws()
         for line in sentences(lines):
             assert tree.satisfies(line), line
+        tree.check_nobody_is_spare(sentences(lines))
         assert is_possible(sentences(lines)), "brute_force.py missed this tree"
     else:
         assert "Offstage" not in ending
