@@ -1,13 +1,5 @@
 # Notes
 
-## Open questions
-1. May a face that no line names stay in the tree when a line needs it? "Rex is Blair's brother" is
-   only true of a tree that shows their parent, and leaving her out would break rule 1. So for now
-   she stays, and isn't listed as offstage.
-2. May a row be reworded or moved, to leave out a face that no line names or needs? Now and then the
-   solver's tree has one in a row such as "Rex = Victor (61)". The faces were to be left out, but the
-   rows were to keep their wording and order. For now the rows win, and such a face stays.
-
 ## Rules that must always hold
 1. My challenge fails only when a printed family tree satisfies every revelation.
 2. A challenge succeeds only when no family tree satisfies the lines that are printed as clashing,
@@ -31,6 +23,7 @@
 14. Every line of a printed clash is used by a step of its explanation, or is cited there by number.
 15. With the same seed and the same accepted lines, the Veteran makes the same moves as it does today,
     and the same writer wins each episode.
+16. A printed tree has no unnamed face, or group of them, that it would fit without.
 
 ## Other rules
 - There are no outsiders. Any third party that a line needs is one of the six faces. A person's mother
@@ -67,9 +60,10 @@
 - The clash that's printed ends with the line where the plot first broke.
 - A sentence that sums up cases also cites the lines behind the earlier steps that it builds on. It
   doesn't cite a line just for having led to the supposition above it.
-- Every printed tree leaves out the faces that no line of the episode names, but for those of the two
-  open questions. A denial names its faces, and a refused line names nobody. The rows that remain keep
-  their order, ages and wording.
+- From the tree that was found, as many unnamed faces are left out as can go together with every line
+  still true. In a tie, the offstage line that comes first alphabetically wins. Those who remain keep
+  their ages and their ties to each other, and no other family is sought.
+- A denial names its faces, and a refused line names nobody.
 - The offstage line comes directly under the tree, unindented and in alphabetical order. There's none
   if nobody was left out, or after a plot hole.
 - Where the plot leaves an age open, the tree stays near to a fixed age for that face.

@@ -48,8 +48,7 @@ The tree leaves out the faces that no line of the episode names, and a line unde
 
 Offstage faces have no part in the answer: the tree fits every line without them. A face that nobody
 named still appears if a line needs it as a third party, such as the parent that two siblings share.
-Now and then one that isn't needed stays too, as in `Rex = Victor`, since leaving it out would reword
-or move another row. If nobody was left out, there's no offstage line.
+As many unnamed faces go as can go together. If nobody was left out, there's no offstage line.
 
 After a plot hole, "Here's why" argues from the lines that clash, case by case if it has to. Cases
 within cases aren't spelled out. One sentence sums them up, and gives the numbers of the lines that
@@ -71,6 +70,8 @@ src/tree.stet defines those. A "clash" is a set of lines that no tree fits.
 - Each face is either in the tree or offstage, and never both. A face is offstage just when no line
   names it, and it has no parent, child, spouse or other face in the tree. If any face is, the offstage
   line follows the tree.
+- A printed tree has no unnamed face, or group of them, that it would fit without. As many are cut from
+  the solver's tree as can go together, and the rest keep their ages and their ties to each other.
 - A challenge succeeds only when a clash is printed. Its lines were all said, none of them came after
   the plot first broke, and none could be left out.
 - In a tree that fits a plot, nobody is their own ancestor, and two faces seen together are never one
@@ -103,8 +104,7 @@ src/tree.stet defines those. A "clash" is a set of lines that no tree fits.
 - The exact text on the screen: the names in a row, the branches that lead to it, the "see above" rows,
   the headings, the offstage line's names and their order, and each line's wording, number and author.
   Tests read the text of random trees back.
-- That a relative whom no line names or needs goes offstage. The game checks each time that the tree
-  still fits without them and that the other rows are unchanged, and otherwise leaves them in.
+- Which faces go offstage when two groups of the same size could.
 - The words that explain a clash, and that they use or cite each of its lines. The argument behind them
   is proved, and so is finding the numbers of just the lines that a summed-up case rests on.
 - The rest of how the computer chooses its lines: that it writes every kind both honestly and as a

@@ -6,7 +6,7 @@ import ./revelation { Revelation }
 import ./script { Script, Writer }
 import ./stage { are_bystanders, bystanders, is_named, offstage_line }
 import ./tree { Tree, is_impossible, lawful }
-import ./trimming { trim }
+import ./trimming { has_nobody_to_spare, trim }
 import ./verdict { Clash, Verdict, is_right, judge }
 import ./cast { Face }
 
@@ -117,6 +117,7 @@ fn judge_in_order(plot: [Revelation]) -> Verdict {
 }
 
 fn print_tree(tree: Tree, plot: [Revelation]) {
+  proved require has_nobody_to_spare(tree, plot)
   claim if lawful(tree) { shows_tree(screen(), tree, plot) }
 
   offstage = bystanders(tree, plot)

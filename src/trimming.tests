@@ -1,4 +1,6 @@
+import ./drawing { draw }
 import ./reading
+import ./stage { bystanders }
 import ./verdict { judge }
 
 // Returns the solver's tree for these lines, and then the trimmed one.
@@ -36,15 +38,36 @@ test "the parent who isn't shared stays, since half-siblings need him" {
   expect found.contains("(see above)") and trimmed == found
 }
 
-test "a spare face stays if it shares a row with one that's named" {
+test "a spare face is cut off from a person whose other face is named" {
   (found, trimmed) = before_and_after(["Victor is Blair's stepfather", "d mother b"])
-  expect found.contains("Celeste = Delphine (52)") and trimmed == found
+  expect found.contains("Celeste = Delphine (52)") and trimmed == found.replace("Celeste = ", "")
 }
 
-test "a spare parent stays if the rows below her would have to move" {
+test "a spare parent is cut off, though the rows below her have to move" {
   var tree = Tree.of_strangers()
   tree.people[Int(Face.blair)].mother = :delphine
-  expect trim(tree, [:aged(:blair, 34)]) == tree
+  expect trim(tree, [:aged(:blair, 34)]) == Tree.of_strangers()
+}
+
+test "if either parent would do, the first by name goes" {
+  var tree = Tree.of_strangers()
+  for child in [Face.blair, Face.rex] {
+    tree.people[Int(child)] = Person { age: 30, mother: :delphine, father: :victor }
+  }
+
+  plot: List<Revelation> = [:bond(:rex, :sibling, :blair)]
+  expect bystanders(trim(tree, plot), plot) == [:celeste, :delphine, :thorne]
+}
+
+test "two faces go in preference to one, even if she comes first by name" {
+  var tree = Tree.of_strangers()
+  tree.people[Int(Face.celeste)].age = 60
+  tree.people[Int(Face.thorne)].age = 80
+  tree.people[Int(Face.victor)].father = :thorne
+  tree.people[Int(Face.blair)] = Person { age: 30, mother: :celeste, father: :thorne }
+  tree.people[Int(Face.rex)] = Person { age: 30, mother: :celeste, father: :victor }
+  plot: List<Revelation> = [:bond(:rex, :related, :blair)]
+  expect bystanders(trim(tree, plot), plot) == [:delphine, :thorne, :victor]
 }
 
 test "a whole branch of spare relatives is cut off, with all of their faces" {
