@@ -211,3 +211,11 @@ test "the parents that the lines need stay, though no line names them" with scen
     The Veteran takes the episode. You 0, Veteran 1.
     """
 }
+
+test "being the same person can be denied in so many words" with scenarios {
+  denial = each("are not the same person", "aren't the same person", "are not one person")
+  output = season_with(1, "Rex and Victor {denial}\n")
+  expect output.contains(
+    "   2. You:     Rex was seen with Victor.\n   3. Veteran: Thorne is Blair's stepfather.\n"
+  )
+}
