@@ -149,6 +149,37 @@ test "a denial can be worded in every form" {
     == "Rex is not married to Blair"
 }
 
+test "however a line that can be denied is worded, a not in it makes its denial" {
+  offered = Unreadable.cannot_be_denied.message().cut(':').1 else panic("nothing is offered")
+  phrases = offered.trim_suffix(".").split(',').map(phrase => "{phrase}")
+    + ["", "one person"]
+    + plurals.map(plural => "{plural.0}")
+    + Family.all.map(family => "{family.man}")
+    + Family.all.map(family => "{family.either}")
+  var denied = Set<Bond>()
+  for form in [
+    "Rex is ? X Victor",
+    "Rex is ? X to Victor",
+    "Rex is ? the X of Victor",
+    "Rex is ? the X as Victor",
+    "Rex is ? Victor's X",
+    "Victor's X is ? Rex",
+    "Rex and Victor are ? X",
+    "r ? X v",
+  ] {
+    for phrase in phrases {
+      wording = form.replace("X", phrase)
+      line = read(wording.replace("?", "")) catch _ { continue }
+      if line is :bond(a, bond, b) and bond.denial() is some(denial) {
+        expect read(wording.replace("?", "not")) == :bond(a, denial, b)
+        denied.add(bond)
+      }
+    }
+  }
+
+  expect denied.size == offered.split(',').count()
+}
+
 test "denying any other kinship is refused with the list of what can be denied" {
   expect read(
     each(
