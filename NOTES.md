@@ -40,9 +40,10 @@
 - A line is refused if it names one face twice, gives an age outside 18 to 99, or calls a man a mother
   or the like.
 - A line may end with . or !, but is refused if it starts with one, as in "!v father b".
-- "Rex is not Victor" is taken as "Rex was seen with Victor", which means the same. Being a parent,
-  a grandparent, a sibling, married or related are the only other things that can be denied. Denying
-  any other kinship, or "single" or "only child", is refused with a list of these.
+- "Rex is not Victor" is taken as "Rex was seen with Victor", which means the same. So is "Rex and
+  Victor are not the same person", or "one person". Being a parent, a grandparent, a sibling, married
+  or related are the only other things that can be denied. Denying any other kinship, or "single" or
+  "only child", is refused with a list of these.
 - An aunt or uncle is a sibling of a parent, and never one by marriage. A niece or nephew is shown
   turned round, as a son is. Half-siblings count as siblings, also for aunts, cousins and in-laws.
 - Siblings are half-siblings if either has a parent in the tree who isn't the other's.

@@ -111,8 +111,8 @@ fn about_one(wording: Str, face: Face, numbers: [Text]) -> Revelation {
 fn about_two(wording: Str, a: Face, b: Face) -> Revelation {
   match wording {
     "_ is _" | "_ and _ are same person" | "_ and _ are one person" => :bond(a, :same, b)
-    "_ was seen with _" | "_ and _ were seen together" | "_ seen with _" | "_ seen _"
-      | "_ is not _" => :bond(a, :seen_together, b)
+    "_ was seen with _" | "_ and _ were seen together" | "_ seen with _" | "_ seen _" | "_ is not _"
+      | "_ and _ are not same person" | "_ and _ are not one person" => :bond(a, :seen_together, b)
     "_ is married to _" | "_ and _ are married" | "_ married _" => :bond(a, :married, b)
     "_ is not married to _" | "_ and _ are not married" | "_ not married _" =>
       :bond(a, :not_married, b)
