@@ -219,3 +219,12 @@ test "being the same person can be denied in so many words" with scenarios {
     "   2. You:     Rex was seen with Victor.\n   3. Veteran: Thorne is Blair's stepfather.\n"
   )
 }
+
+test "a limit on an age is given once, with its reason" with scenarios {
+  expect season_with(2704, "t cousin v\nb 86\n!\n").contains("""
+    Suppose it's Blair.
+          Blair is Victor's aunt, so Blair has a parent of 99 at most, and is at most 81.
+          Blair is 86, but Blair is at most 81.
+        Suppose it's Celeste.
+    """)
+}
