@@ -1,6 +1,6 @@
 import random
 import ./reading
-import ./revelation
+import ./revelation { Bond }
 
 fn script_of(lines: [Str]) -> Script {
   Script { rank: :intern, opener: :computer, plot: lines.map(line => reading.read(line)) }
@@ -85,20 +85,29 @@ test "the player wins by challenging a broken plot" {
 
 data PlotHole { plot: List<Revelation>, clash: Clash, why: List<Text> }
 
+fn plot_hole(plot: [Revelation]) -> PlotHole? {
+  :impossible(clash) =
+    print_verdict(Script { rank: :intern, opener: :player, plot }) else return none
+  rows = Console.print.calls.map(call => call.args.t)
+  heading = rows.find_last_where(row => row == why_heading) else panic("no explanation")
+  PlotHole { plot, clash, why: rows[heading + 1..] }
+}
+
 // Prints the verdicts on many random plots, and returns those that were impossible.
 fn plot_holes(seed: Int) -> List<PlotHole> {
-  var rng = random.new(seed), holes = List<PlotHole>()
+  var rng = random.new(seed)
   lines = revelation.all().filter(line => line is not :aged(_, age) or age % 9 == 0)
-  for _ in 0..10 {
-    plot = rng.sample(lines, 10)
-    :impossible(clash) =
-      print_verdict(Script { rank: :intern, opener: :player, plot }) else continue
-    rows = Console.print.calls.map(call => call.args.t)
-    heading = rows.find_last_where(row => row == why_heading) else panic("no explanation")
-    holes.push(PlotHole { plot, clash, why: rows[heading + 1..] })
+  var plots = List.filled_by(10, _ => rng.sample(lines, 10))
+
+  // An elder can't be most kinds of third party, so these are argued over ages, case by case.
+  for bond in Bond.all {
+    elders = rng.sample([Face.blair, :celeste, :delphine, :rex], 1 + rng.below(4))
+    var plot = elders.map(face => Revelation.aged(face, 86)) + [:bond(:thorne, bond, :victor)]
+    for line in rng.sample(lines, 6) { plot.push_unique(line) }
+    plots.push(plot)
   }
 
-  holes
+  plots.filter_map(plot => plot_hole(plot))
 }
 
 fn is_used_by(line: Revelation, step: Str) -> Bool {
@@ -121,6 +130,24 @@ test "each line of a clash is used by a step or cited, and no other is cited" (s
     expect cited.all(line => hole.clash.lines.has(line))
     for line in hole.clash.lines {
       expect cited.has(line) or hole.why.any(step => is_used_by(line, step))
+    }
+  }
+}
+
+// Returns what a step shows, without any reason that it gives on the way.
+fn conclusion(step: Str) -> Text? {
+  shown = try step.cut_text(", so ").1
+  (cause, some(effect)) = shown.cut_text(", and ") else return shown
+  "{cause.cut(' ').0} {effect}"
+}
+
+test "no case shows a thing twice, or again after it was shown for all cases" (seed: u32) {
+  for hole in plot_holes(seed) {
+    cases = hole.why.split_where(step => step.contains("Suppose")).list()
+    for index, case in cases {
+      steps = if index == 0 { copy case } else { cases[0] + case }
+      shown = steps.filter_map(step => conclusion(step))
+      expect Set.of(shown).keys() == shown
     }
   }
 }
