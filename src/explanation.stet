@@ -127,13 +127,14 @@ fn open_role(fact: Fact) -> Text {
 
 // Adds the steps that lead to a deduction, each just once.
 fn narrate(deduction: Deduction, edit sentences: List<Text>) {
+  limit = age_limit(deduction)
   match deduction.ground {
     :stated(_) | :supposed => {}
     :implied(from) => {
       narrate(from, edit sentences)
       if deduction.fact is :absurd {
         sentences.push(law_against(source(from).fact))
-      } else if not goes_without_saying(deduction) {
+      } else if limit is none and not goes_without_saying(deduction) {
         sentences.push_unique("{reason(from)}, so {wording(deduction.fact)}.")
       }
     }
@@ -150,7 +151,7 @@ fn narrate(deduction: Deduction, edit sentences: List<Text>) {
     }
   }
 
-  if age_limit(deduction) is some(sentence) { sentences.push_unique(sentence) }
+  if limit is some(sentence) { sentences.push_unique(sentence) }
 }
 
 // Says why a kinship puts a limit on someone's age. Returns none for any other deduction.
