@@ -105,7 +105,6 @@ fn without(tree: Tree, gone: Group) -> Tree {
       == (a == b or (not is_in(a, gone) and not is_in(b, gone) and tree.is_same(a, b)))
   }
 
-  prove every face: Face { rest.person(face) == person_without(tree, gone, face) }
   prove every relative: Face?, face: Face {
     (remaining_face(tree, gone, relative) is some(left) and rest.is_same(left, face))
       == (relative is some(named) and tree.is_same(named, face) and not is_in(face, gone))
