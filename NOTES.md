@@ -59,7 +59,8 @@
 - If the computer finds out that it was fooled after it let a line pass, it writes on as if nothing
   were wrong, and challenges at its next turn.
 - The clash that's printed ends with the line where the plot first broke.
-- No case of an explanation gives a step twice. A limit that a kinship puts on an age comes with its reason.
+- No case of an explanation gives a step twice. A limit that a kinship puts on an age comes with
+  its reason.
 - A sentence that sums up cases also cites the lines behind the earlier steps that it builds on. It
   doesn't cite a line just for having led to the supposition above it.
 - From the tree that was found, as many unnamed faces are left out as can go together with every line

@@ -11,6 +11,11 @@ fn before_and_after(lines: [Str]) -> (Text, Text) {
   (draw(found, bystanders(found, plot)).join("\n"), draw(tree, bystanders(tree, plot)).join("\n"))
 }
 
+// The claims on trim are about every Group, so they'd miss a set of faces that had none.
+test "each of the 64 sets of faces is a group" {
+  expect Set.of(List.filled_by(64, bits => members(Group(bits)))).size == 64
+}
+
 test "a spare parent is cut off, and those whom the lines need are not" {
   (found, trimmed) = before_and_after(["d sister-in-law b", "d half-sister b"])
   expect found == """
