@@ -1,6 +1,5 @@
 // The solver may cast a third party for one line, and then find that another would have done. This
 // cuts such spare faces out of the family, so that they go offstage with the bystanders.
-import arrays
 import ./cast { Face, cast_size }
 import ./revelation { Revelation }
 import ./stage { is_named, offstage_line, stands_alone }
@@ -95,9 +94,23 @@ fn without(tree: Tree, gone: Group) -> Tree {
       and result.is_married(a, b) == (both_remain and tree.is_married(a, b))
   }
 
-  rest = Tree {
-    leads: arrays.map(Face.all, face => lead_without(tree, gone, face)),
-    people: arrays.map(Face.all, face => person_without(tree, gone, face)),
+  // two_cuts_make_one needs to know just how the result is stored.
+  claim every face: Face {
+    result.leads[Int(face)] == lead_without(tree, gone, face)
+      and result.people[Int(face)] == person_without(tree, gone, face)
+  }
+
+  var rest = tree
+  for index, face in Face.all {
+    invariant every done: Face {
+      if Int(done) < index {
+        rest.leads[Int(done)] == lead_without(tree, gone, done)
+          and rest.people[Int(done)] == person_without(tree, gone, done)
+      }
+    }
+
+    rest.leads[index] = lead_without(tree, gone, face)
+    rest.people[index] = person_without(tree, gone, face)
   }
 
   prove every a: Face, b: Face {
@@ -160,5 +173,7 @@ proof fn two_cuts_make_one(tree: Tree, first: Group, second: Group) {
   prove every index in 0..cast_size {
     without(rest, second).people[index] == without(tree, both).people[index]
       and without(rest, second).leads[index] == without(tree, both).leads[index]
+  } by {
+    prove Int(Face.all[index]) == index
   }
 }
