@@ -1,29 +1,22 @@
 # Notes
 
 ## Rules that must always hold
-1. My challenge fails only when a printed family tree satisfies every revelation.
-2. A challenge succeeds only when no family tree satisfies the lines that are printed as clashing,
-   and all of those lines were really said.
-3. Nobody is ever their own ancestor.
-4. Two faces seen together are never one person.
-5. The computer never challenges a plot that it has found consistent.
-6. Every episode that has a line ends with a tree or the clashing lines, even if I quit. Ctrl-C
-   isn't quitting: it ends the game at once, with no verdict.
-7. The game never takes my line to mean something else, and a line that it refuses doesn't cost me my
-   turn.
-8. In any family tree, exactly one of a line and its denial is true, so a plot that has both is
+1. A challenge fails only when a printed family tree satisfies every revelation.
+2. A challenge succeeds only when clashing lines are printed. No family tree satisfies them, all of them
+   were really said, and none could be left out.
+3. Every challenge is settled, and every episode that has a line ends with a tree or the clashing
+   lines, even if the player quits. Ctrl-C isn't quitting: it ends the game at once, with no verdict.
+4. Nobody is ever their own ancestor.
+5. Two faces seen together are never one person.
+6. In any family tree, exactly one of a line and its denial is true, so a plot that has both is
    always impossible.
-9. Every challenge is settled, by a printed tree or by clashing lines with none to spare.
-10. The lines about the extended family change no law. A plot without them is possible just when it
-    was before they came.
-11. Under a printed tree, each of the six faces is either in the tree or in the offstage line, and
-    never in both.
-12. A face that a line of the episode names is always in the printed tree.
-13. Leaving faces out changes none of the computer's moves, and no episode's winner.
-14. Every line of a printed clash is used by a step of its explanation, or is cited there by number.
-15. With the same seed and the same accepted lines, the Veteran makes the same moves as it does today,
-    and the same writer wins each episode.
-16. A printed tree has no unnamed face, or group of them, that it would fit without.
+7. The computer never challenges a plot that it has found consistent.
+8. The game never takes the player's line to mean something else, and a line that it refuses doesn't
+   cost a turn.
+9. Each of the six faces is either in a printed tree or in its offstage line, and never in both. The
+   tree has every face that a line of the episode names, and no unnamed face, or group of them, that
+   it would fit without.
+10. Every line of a printed clash is used by a step of its explanation, or is cited there by number.
 
 ## Other rules
 - There are no outsiders. Any third party that a line needs is one of the six faces. A person's mother
