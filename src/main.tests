@@ -3,42 +3,6 @@ import server/scenarios { CommandResult, run_command }
 
 fn with_game(scene: fn()) { scenarios.run(main, autostart: false, scene) }
 
-test "three lost episodes end the season, and the writers take turns to open" with scenarios {
-  with_game(() => {
-    result = run_command("--rival showrunner --seed 1", input: "!\nRex is Blair\n!\nRex is 30\n")
-    expect result.exit_code == 0
-    expect result.stdout.contains("Episode 1: The Empty Coffin ===\n   1. Showrunner: ")
-    expect result.stdout.contains("Episode 2: A Stranger at the Wedding ===\nYour opening line?")
-    expect result.stdout.contains("The Showrunner takes the episode. You 0, Showrunner 3.")
-    expect result.stdout.ends_with("But they never found the body...\n")
-  })
-}
-
-test "a seed repeats a season" with scenarios {
-  with_game(() => {
-    typed = "Rex is 30\nb married t\n!\n"
-    first = run_command("--seed 7", input: typed)
-    expect run_command("--seed 7", input: typed) == first
-    expect run_command("--seed 8", input: typed) != first
-  })
-}
-
-test "quitting ends the season with no winner" with scenarios {
-  with_game(() => {
-    result = run_command("", input: "quit\n!\n")
-    expect result.exit_code == 0
-    expect result.stdout.contains("You storm out")
-      and not result.stdout.contains("the episode. You ")
-  })
-}
-
-test "a bad option is refused" with scenarios {
-  with_game(() => {
-    result = run_command(each("--rival boss", "--seed x"))
-    expect result.exit_code == 2 and result.stdout == ""
-  })
-}
-
 // Returns all that a season against the Veteran prints.
 fn season_with(seed: Int, typed: Str) -> Text {
   var output = ""
@@ -53,6 +17,74 @@ fn trees(seed: Int, typed: Str) -> List<Text> {
     .list()[1..]
     .map(rest => "{rest.cut_text("\n\n").0.trim_end()}")
 }
+
+// Options and seasons
+
+test "a bad option is refused" with scenarios {
+  with_game(() => {
+    result = run_command(each("--rival boss", "--seed x"))
+    expect result.exit_code == 2 and result.stdout == ""
+  })
+}
+
+test "a seed repeats a season" with scenarios {
+  with_game(() => {
+    typed = "Rex is 30\nb married t\n!\n"
+    first = run_command("--seed 7", input: typed)
+    expect run_command("--seed 7", input: typed) == first
+    expect run_command("--seed 8", input: typed) != first
+  })
+}
+
+test "three lost episodes end the season, and the writers take turns to open" with scenarios {
+  with_game(() => {
+    result = run_command("--rival showrunner --seed 1", input: "!\nRex is Blair\n!\nRex is 30\n")
+    expect result.exit_code == 0
+    expect result.stdout.contains("Episode 1: The Empty Coffin ===\n   1. Showrunner: ")
+    expect result.stdout.contains("Episode 2: A Stranger at the Wedding ===\nYour opening line?")
+    expect result.stdout.contains("The Showrunner takes the episode. You 0, Showrunner 3.")
+    expect result.stdout.ends_with("But they never found the body...\n")
+  })
+}
+
+test "quitting ends the season with no winner" with scenarios {
+  with_game(() => {
+    result = run_command("", input: "quit\n!\n")
+    expect result.exit_code == 0
+    expect result.stdout.contains("You storm out")
+      and not result.stdout.contains("the episode. You ")
+  })
+}
+
+// What the player types
+
+test "being the same person can be denied in so many words" with scenarios {
+  denial = each("are not the same person", "aren't the same person", "are not one person")
+  output = season_with(1, "Rex and Victor {denial}\n")
+  expect output.contains(
+    "   2. You:     Rex was seen with Victor.\n   3. Veteran: Thorne is Blair's stepfather.\n"
+  )
+}
+
+// The rival
+
+test "the Showrunner sees through a bluff of two short cases" with scenarios {
+  with_game(() => {
+    output = run_command("--rival showrunner --seed 74", input: "d older b\nc is b\n").stdout
+    expect output.contains("   3. Showrunner: Rex is Victor's grandfather.")
+    expect output.contains("""
+      The Showrunner slams the script down. "Show me how that makes sense!"
+      Plot hole! No family tree fits this:
+         1. Showrunner: Delphine is back from the dead.
+         2. You:        Delphine is older than Blair.
+         4. You:        Celeste is really Blair.
+      Here's why:
+      """)
+    expect output.contains("The Showrunner takes the episode. You 0, Showrunner 1.")
+  })
+}
+
+// Who goes offstage
 
 test "the faces that no line names are listed below the tree" with scenarios {
   expect trees(2, "challenge\n")[0] == """
@@ -74,6 +106,13 @@ test "each episode starts afresh, and a denial names its faces" with scenarios {
     """
 }
 
+test "a refused line names nobody" with scenarios {
+  expect trees(10, "r mother b\n")[0] == """
+        Rex (33)
+    Offstage this episode: Blair, Celeste, Delphine, Thorne and Victor.
+    """
+}
+
 test "both faces of one person are on stage" with scenarios {
   expect trees(1, "challenge\n")[0] == """
         Blair = Celeste (34)
@@ -82,89 +121,17 @@ test "both faces of one person are on stage" with scenarios {
     """
 }
 
-test "a refused line names nobody" with scenarios {
-  expect trees(10, "r mother b\n")[0] == """
-        Rex (33)
-    Offstage this episode: Blair, Celeste, Delphine, Thorne and Victor.
-    """
-}
-
-test "two faces offstage are joined by an and" with scenarios {
-  expect trees(2, "b married v\nchallenge\n")[0] == """
-        Victor (61), married to Blair
-        Thorne (41)
-        └─ Rex (23)
-        Blair (34), married to Victor
-    Offstage this episode: Celeste and Delphine.
+test "the parents that the lines need stay, though no line names them" with scenarios {
+  expect trees(10, "r brother b\n!\n")[0] == """
+        Victor (61)
+        └─ Blair (34)
+        Celeste (56)
+        ├─ Thorne (38)
+        ├─ Blair (see above)
+        └─ Rex (33)
+    Offstage this episode: Delphine.
     The Veteran takes the episode. You 0, Veteran 1.
     """
-}
-
-test "one face offstage is listed by itself" with scenarios {
-  expect trees(7, "t older r\nchallenge\n")[0] == """
-        Blair (70)
-        └─ Delphine (52)
-        Victor (61), married to Thorne
-        Thorne (38), married to Victor
-        Rex (23)
-    Offstage this episode: Celeste.
-    The Veteran takes the episode. You 0, Veteran 1.
-    """
-}
-
-test "there's no offstage line if all six faces are named" with scenarios {
-  expect trees(1, "Rex is Blair's father\nv father b\nchallenge\n")[0] == """
-        Thorne (70), married to Rex = Victor
-        └─ Delphine (52)
-        Rex = Victor (61), married to Thorne
-        └─ Blair = Celeste (34)
-    The Veteran takes the episode. You 0, Veteran 1.
-    """
-}
-
-test "a plot hole has no offstage line" with scenarios {
-  expect season_with(2, "r father t\n").contains("""
-    The Veteran slams the script down. "Show me how that makes sense!"
-    Plot hole! No family tree fits this:
-       1. Veteran: Thorne is Rex's father.
-       2. You:     Rex is Thorne's father.
-    Here's why:
-        Thorne is Rex's father, but Rex is Thorne's father.
-    The Veteran takes the episode. You 0, Veteran 1.
-    """)
-}
-
-test "a case that's summed up cites the lines that it uses" with scenarios {
-  expect season_with(442, "r cousin t\nr back\n!\n").contains("""
-    Plot hole! No family tree fits this:
-       1. Veteran: Blair is married to Victor.
-       2. You:     Rex is Thorne's cousin.
-       4. You:     Rex is back from the dead.
-    Here's why:
-        Cousins take five people: the pair, a parent each, and a shared grandparent.
-        Rex is back from the dead, so someone is Rex's other face.
-        Suppose it's Thorne.
-          Rex is really Thorne, but Rex is Thorne's cousin.
-        Suppose it's Victor.
-          Rex is Thorne's cousin, but every choice for the parent of Rex who is Thorne's aunt or uncle ends in a clash (lines 1 and 2).
-    You take the episode. You 1, Veteran 0.
-    """)
-}
-
-test "the Showrunner sees through a bluff of two short cases" with scenarios {
-  with_game(() => {
-    output = run_command("--rival showrunner --seed 74", input: "d older b\nc is b\n").stdout
-    expect output.contains("   3. Showrunner: Rex is Victor's grandfather.")
-    expect output.contains("""
-      The Showrunner slams the script down. "Show me how that makes sense!"
-      Plot hole! No family tree fits this:
-         1. Showrunner: Delphine is back from the dead.
-         2. You:        Delphine is older than Blair.
-         4. You:        Celeste is really Blair.
-      Here's why:
-      """)
-    expect output.contains("The Showrunner takes the episode. You 0, Showrunner 1.")
-  })
 }
 
 test "a second family that no line needs is offstage" with scenarios {
@@ -199,25 +166,70 @@ test "rows are moved to leave out a spare parent" with scenarios {
     """
 }
 
-test "the parents that the lines need stay, though no line names them" with scenarios {
-  expect trees(10, "r brother b\n!\n")[0] == """
-        Victor (61)
-        └─ Blair (34)
-        Celeste (56)
-        ├─ Thorne (38)
-        ├─ Blair (see above)
-        └─ Rex (33)
-    Offstage this episode: Delphine.
+// The offstage line
+
+test "one face offstage is listed by itself" with scenarios {
+  expect trees(7, "t older r\nchallenge\n")[0] == """
+        Blair (70)
+        └─ Delphine (52)
+        Victor (61), married to Thorne
+        Thorne (38), married to Victor
+        Rex (23)
+    Offstage this episode: Celeste.
     The Veteran takes the episode. You 0, Veteran 1.
     """
 }
 
-test "being the same person can be denied in so many words" with scenarios {
-  denial = each("are not the same person", "aren't the same person", "are not one person")
-  output = season_with(1, "Rex and Victor {denial}\n")
-  expect output.contains(
-    "   2. You:     Rex was seen with Victor.\n   3. Veteran: Thorne is Blair's stepfather.\n"
-  )
+test "two faces offstage are joined by an and" with scenarios {
+  expect trees(2, "b married v\nchallenge\n")[0] == """
+        Victor (61), married to Blair
+        Thorne (41)
+        └─ Rex (23)
+        Blair (34), married to Victor
+    Offstage this episode: Celeste and Delphine.
+    The Veteran takes the episode. You 0, Veteran 1.
+    """
+}
+
+test "there's no offstage line if all six faces are named" with scenarios {
+  expect trees(1, "Rex is Blair's father\nv father b\nchallenge\n")[0] == """
+        Thorne (70), married to Rex = Victor
+        └─ Delphine (52)
+        Rex = Victor (61), married to Thorne
+        └─ Blair = Celeste (34)
+    The Veteran takes the episode. You 0, Veteran 1.
+    """
+}
+
+test "a plot hole has no offstage line" with scenarios {
+  expect season_with(2, "r father t\n").contains("""
+    The Veteran slams the script down. "Show me how that makes sense!"
+    Plot hole! No family tree fits this:
+       1. Veteran: Thorne is Rex's father.
+       2. You:     Rex is Thorne's father.
+    Here's why:
+        Thorne is Rex's father, but Rex is Thorne's father.
+    The Veteran takes the episode. You 0, Veteran 1.
+    """)
+}
+
+// How a plot hole is explained
+
+test "a case that's summed up cites the lines that it uses" with scenarios {
+  expect season_with(442, "r cousin t\nr back\n!\n").contains("""
+    Plot hole! No family tree fits this:
+       1. Veteran: Blair is married to Victor.
+       2. You:     Rex is Thorne's cousin.
+       4. You:     Rex is back from the dead.
+    Here's why:
+        Cousins take five people: the pair, a parent each, and a shared grandparent.
+        Rex is back from the dead, so someone is Rex's other face.
+        Suppose it's Thorne.
+          Rex is really Thorne, but Rex is Thorne's cousin.
+        Suppose it's Victor.
+          Rex is Thorne's cousin, but every choice for the parent of Rex who is Thorne's aunt or uncle ends in a clash (lines 1 and 2).
+    You take the episode. You 1, Veteran 0.
+    """)
 }
 
 test "a limit on an age is given once, with its reason" with scenarios {
