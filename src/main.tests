@@ -47,12 +47,42 @@ test "three lost episodes end the season, and the writers take turns to open" wi
   })
 }
 
+test "three won episodes win the show" with scenarios {
+  with_game(() => {
+    result = run_command("--rival intern --seed 14", input: "r cousin t\nr back\n!\n".repeat(3))
+    expect result.exit_code == 0
+    expect result.stdout.count("You take the episode.") == 3
+    expect result.stdout.ends_with("""
+      You take the episode. You 3, Intern 0.
+
+      The show is yours. The Intern falls down an elevator shaft.
+
+      """)
+  })
+}
+
 test "quitting ends the season with no winner" with scenarios {
   with_game(() => {
     result = run_command("", input: "quit\n!\n")
     expect result.exit_code == 0
     expect result.stdout.contains("You storm out")
       and not result.stdout.contains("the episode. You ")
+  })
+}
+
+test "quitting a broken plot shows its clash, and nobody takes the episode" with scenarios {
+  with_game(() => {
+    result = run_command("--seed 11398", input: "t is r\nquit\n")
+    expect result.exit_code == 0
+    expect result.stdout.contains("""
+      You storm out of the writers' room.
+      Plot hole! No family tree fits this:
+         1. Veteran: Rex is 63.
+         2. You:     Thorne is really Rex.
+         3. Veteran: Thorne is 32.
+      Here's why:
+      """)
+    expect not result.stdout.contains("the episode. You ")
   })
 }
 
@@ -64,6 +94,50 @@ test "being the same person can be denied in so many words" with scenarios {
   expect output.contains(
     "   2. You:     Rex was seen with Victor.\n   3. Veteran: Thorne is Blair's stepfather.\n"
   )
+}
+
+test "a not in a line that can't be denied is refused, and doesn't cost the turn" with scenarios {
+  typed = """
+    r not v
+    Rex was not seen with Victor
+    Rex is not back from the dead
+    Rex and Victor are not siblings-in-law
+    recap
+    """
+  expect season_with(1, typed).contains("""
+       1. Veteran: Blair is really Celeste.
+    Your line, or challenge?
+    That's not a line we can shoot. Type help for the wordings and the names.
+    Your line, or challenge?
+    That's not a line we can shoot. Type help for the wordings and the names.
+    Your line, or challenge?
+    That's not a line we can shoot. Type help for the wordings and the names.
+    Your line, or challenge?
+    You can only deny: parent, grandparent, sibling, married, related, same person.
+    Your line, or challenge?
+    The story so far:
+       1. Veteran: Blair is really Celeste.
+    Your line, or challenge?
+    """)
+}
+
+test "a line is shown in its standard wording, and is a rerun in any other" with scenarios {
+  typed = "r unrelated v\nVictor and Rex are not related\nDelphine is 40 years old\n"
+  expect season_with(1, typed).contains("""
+       2. You:     Rex is not related to Victor.
+       3. Veteran: Thorne is Blair's stepfather.
+    Your line, or challenge?
+    That's a rerun of line 2. The viewers want something new.
+    Your line, or challenge?
+       4. You:     Delphine is 40.
+    """)
+}
+
+test "cast, ? and challenge! do just what rules, help and challenge do" with scenarios {
+  output = season_with(1, "rules\nhelp\nchallenge\n")
+  expect output.count(guide.rules()) == 2 and output.count(guide.help) == 2
+  expect output.contains("You slam the script down.")
+  expect season_with(1, "cast\n?\nchallenge!\n") == output
 }
 
 // The rival
@@ -166,6 +240,18 @@ test "rows are moved to leave out a spare parent" with scenarios {
     """
 }
 
+test "sending faces offstage changes neither the winner nor the rival's next line" with scenarios {
+  expect season_with(2, "challenge\nd 64\n").contains("""
+    Offstage this episode: Blair, Celeste, Delphine and Victor.
+    The Veteran takes the episode. You 0, Veteran 1.
+
+    === Episode 2: A Stranger at the Wedding ===
+    Your opening line?
+       1. You:     Delphine is 64.
+       2. Veteran: Victor is not Thorne's father.
+    """)
+}
+
 // The offstage line
 
 test "one face offstage is listed by itself" with scenarios {
@@ -232,11 +318,44 @@ test "a case that's summed up cites the lines that it uses" with scenarios {
     """)
 }
 
+test "a summed-up case that uses one line cites just that line" with scenarios {
+  output = season_with(11680, "d back\n")
+  expect output.contains("""
+    The Veteran slams the script down. "Show me how that makes sense!"
+    Plot hole! No family tree fits this:
+       1. Veteran: Delphine is Blair's half-sister.
+       2. You:     Delphine is back from the dead.
+    Here's why:
+    """)
+  expect output.contains("""
+          Delphine is Blair's half-sister, but every choice for a parent of both ends in a clash (line 1).
+    The Veteran takes the episode. You 0, Veteran 1.
+    """)
+}
+
 test "a limit on an age is given once, with its reason" with scenarios {
   expect season_with(2704, "t cousin v\nb 86\n!\n").contains("""
     Suppose it's Blair.
           Blair is Victor's aunt, so Blair has a parent of 99 at most, and is at most 81.
           Blair is 86, but Blair is at most 81.
         Suppose it's Celeste.
+    """)
+}
+
+test "a limit on an age comes just before the step that uses it" with scenarios {
+  expect season_with(7152, "t not related c\nc back\n!\n").contains("""
+    Plot hole! No family tree fits this:
+       3. Veteran: Blair is 65.
+       4. You:     Celeste is back from the dead.
+       5. Veteran: Delphine is Celeste's cousin.
+    Here's why:
+        Celeste is back from the dead, so someone is Celeste's other face.
+        Suppose it's Blair.
+          Celeste is really Blair and Blair is 65, so Celeste is at least 65.
+          Delphine is Celeste's cousin, so Celeste has a grandparent of 99 at most, and is at most 63.
+          Celeste is at least 65, but Celeste is at most 63.
+        Suppose it's Delphine.
+          Celeste is really Delphine, but Delphine is Celeste's cousin.
+    You take the episode. You 1, Veteran 0.
     """)
 }
