@@ -1,9 +1,10 @@
 // Draws a family tree in lines of text.
 import ./cast { Face }
+import ./group { Group }
 import ./layout { Fork, Row, lay_out }
 import ./tree { Tree }
 
-pub fn draw(tree: Tree, offstage: [Face]) -> List<Text> {
+pub fn draw(tree: Tree, offstage: Group) -> List<Text> {
   // There's a line for each row of the layout, in order.
   claim result == lay_out(tree, offstage).map(row => row_text(tree, row))
 

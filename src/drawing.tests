@@ -1,8 +1,9 @@
 import random
 import ./cast { Age }
-import ./tree { Person }
+import ./group { nobody }
 import ./revelation
 import ./stage
+import ./tree { Person }
 
 test "a tree shows every person, age, marriage and parent" {
   var tree = Tree.of_strangers()
@@ -12,7 +13,7 @@ test "a tree shows every person, age, marriage and parent" {
   tree.people[Int(Face.blair)] = Person { age: 45, father: :victor, mother: :delphine }
   tree.people[Int(Face.rex)] = Person { age: 30, father: :thorne }
   tree.people[Int(Face.celeste)] = Person { age: 27, mother: :blair }
-  expect draw(tree, []).join("\n") == """
+  expect draw(tree, nobody).join("\n") == """
     Thorne = Victor (70), married to Delphine
     ├─ Blair (45)
     │  └─ Celeste (27)
@@ -23,7 +24,7 @@ test "a tree shows every person, age, marriage and parent" {
 }
 
 test "strangers stand alone, oldest first" {
-  expect draw(Tree.of_strangers(), []).join(", ")
+  expect draw(Tree.of_strangers(), nobody).join(", ")
     == "Victor (61), Delphine (52), Thorne (38), Blair (34), Celeste (27), Rex (23)"
 }
 
@@ -80,15 +81,19 @@ fn read_back(lines: [Text]) -> Tree {
 
 test "a drawing reads back as a tree that satisfies just the same lines" (seed: u32) {
   tree = random_tree(seed)
-  seen = read_back(draw(tree, []))
+  seen = read_back(draw(tree, nobody))
   for line in revelation.all() { expect seen.satisfies(line) == tree.satisfies(line) }
 }
 
-test "a drawing without its bystanders has all of the other rows, unchanged" (seed: u32) {
+test "a drawing without its offstage faces has all of the other rows, unchanged" (seed: u32) {
   tree = random_tree(seed)
   named = each(Face.all)
-  offstage = stage.bystanders(tree, [:aged(named, tree.age(named))])
+
+  // The plot states every tie, so that only faces with no ties can go.
+  ties = revelation.all()
+    .filter(line => line is :bond(_, :same | :parent | :married, _) and tree.satisfies(line))
+  offstage = stage.arrange(tree, ties + [:aged(named, tree.age(named))]).offstage
   rows = draw(tree, offstage)
-  expect rows == draw(tree, []).filter(row => not offstage.has(faces_in(row)[0]))
+  expect rows == draw(tree, nobody).filter(row => not offstage.has(faces_in(row)[0]))
   expect faces_in(rows.join("\n")) == Face.all.filter(face => not offstage.has(face))
 }

@@ -1,29 +1,28 @@
 // The end of an episode: a family tree, or the lines that clash.
 import ./drawing
 import ./explanation
-import ./layout { is_drawn, lay_out, shows }
+import ./group { Group, nobody }
+import ./layout { lay_out, shows }
 import ./revelation { Revelation }
 import ./script { Script, Writer }
-import ./stage { are_bystanders, bystanders, is_named, offstage_line }
+import ./stage { Staging, offstage_line }
 import ./tree { Tree, is_impossible, lawful }
-import ./trimming { has_nobody_to_spare, trim }
 import ./verdict { Clash, Verdict, is_right, judge }
-import ./cast { Face }
 
 const why_heading = "Here's why:"
 
 // The rows that a function has printed so far.
 spec fn screen() -> [Text] { Console.print.calls.map(call => call.args.t) }
 
-// Whether the rows are a heading, a faithful drawing of the tree without its bystanders, a line
-// that lists those if there are any, and nothing else.
-spec fn shows_tree(rows: [Text], tree: Tree, plot: [Revelation]) -> Bool {
-  offstage = bystanders(tree, plot)
+// Whether the rows are a heading, a faithful drawing of all who are on stage, the offstage line if
+// anyone is offstage, and nothing else.
+spec fn shows_tree(rows: [Text], staging: Staging, plot: [Revelation]) -> Bool {
+  Staging { tree, offstage } = staging
   drawn = drawing.draw(tree, offstage).map(line => "    {line}")
   rows.size > 0
-    and rows[1..] == (if offstage.is_empty() { drawn } else { drawn + [offstage_line(offstage)] })
+    and rows[1..] == (if offstage == nobody { drawn } else { drawn + [offstage_line(offstage)] })
     and shows(lay_out(tree, offstage), tree, offstage)
-    and are_bystanders(offstage, tree, plot)
+    and staging.has_right_offstage(plot)
 }
 
 // Whether the rows between the two headings are just the lines of the clash, as they were first
@@ -53,7 +52,9 @@ spec fn pinpoints(clash: Clash, plot: [Revelation]) -> Bool {
 
 spec fn shows_verdict(rows: [Text], script: Script, verdict: Verdict) -> Bool {
   match verdict {
-    :possible(tree) => shows_tree(rows, tree, script.plot)
+    :possible(tree) => any offstage: Group {
+      shows_tree(rows, Staging { tree, offstage }, script.plot)
+    }
     :impossible(clash) => shows_clash(rows, script, clash)
   }
 }
@@ -62,8 +63,8 @@ spec fn shows_verdict(rows: [Text], script: Script, verdict: Verdict) -> Bool {
 pub fn settle(script: Script) -> Writer {
   // A challenge fails only when a printed family tree satisfies every revelation.
   claim if result != script.whose_turn() {
-    any print_tree(tree, _) returned _ {
-      tree.fits(script.plot) and shows_tree(screen(), tree, script.plot)
+    any print_tree(staging, _) returned _ {
+      staging.tree.fits(script.plot) and shows_tree(screen(), staging, script.plot)
     }
   }
 
@@ -87,14 +88,17 @@ pub fn settle(script: Script) -> Writer {
 pub fn print_verdict(script: Script) -> Verdict {
   claim is_right(result, script.plot) and shows_verdict(screen(), script, result)
 
-  var verdict = judge_in_order(script.plot)
-  if verdict is :possible(found) { verdict = :possible(trim(found, script.plot)) }
-  match verdict {
-    :possible(tree) => print_tree(tree, script.plot)
-    :impossible(clash) => print_clash(script, clash)
+  match judge_in_order(script.plot) {
+    :possible(found) => {
+      staging = stage.arrange(found, script.plot)
+      print_tree(staging, script.plot)
+      :possible(staging.tree)
+    }
+    :impossible(clash) => {
+      print_clash(script, clash)
+      :impossible(clash)
+    }
   }
-
-  verdict
 }
 
 // If the plot is impossible, this returns a clash that ends with the line where it first broke.
@@ -116,40 +120,17 @@ fn judge_in_order(plot: [Revelation]) -> Verdict {
   judge(plot)
 }
 
-fn print_tree(tree: Tree, plot: [Revelation]) {
-  proved require has_nobody_to_spare(tree, plot)
-  claim if lawful(tree) { shows_tree(screen(), tree, plot) }
+fn print_tree(staging: Staging, plot: [Revelation]) {
+  proved require staging.has_right_offstage(plot) and staging.has_nobody_to_spare(plot)
+  claim if lawful(staging.tree) { shows_tree(screen(), staging, plot) }
 
-  offstage = bystanders(tree, plot)
+  Staging { tree, offstage } = staging
   Console.print("It all makes sense! This family tree fits every line:")
   for line in drawing.draw(tree, offstage) { Console.print("    {line}") }
   spec drawn = screen()
   prove drawn.size > 0 and drawn[1..] == drawing.draw(tree, offstage).map(line => "    {line}")
-  if not offstage.is_empty() { Console.print(offstage_line(offstage)) }
-  prove offstage.is_empty() or screen() == drawn + [offstage_line(offstage)]
-}
-
-// Leaving faces out loses nobody, and nothing that a reader needs to check the lines.
-pub proof fn nothing_is_lost_offstage(tree: Tree, plot: [Revelation]) {
-  require lawful(tree)
-
-  spec offstage = bystanders(tree, plot)
-  spec rows = lay_out(tree, offstage)
-
-  // Each face is either in the tree or offstage, and never both.
-  claim every face: Face { is_drawn(rows, tree, face) != offstage.has(face) }
-
-  // A face that a line names is always in the tree.
-  claim every face: Face {
-    if is_named(face, plot) { is_drawn(rows, tree, face) }
-  }
-
-  // So is any third party that a line could rest on.
-  claim every a: Face, b: Face {
-    if tree.is_parent(a, b) or tree.is_married(a, b) or (a != b and tree.is_same(a, b)) {
-      is_drawn(rows, tree, a) and is_drawn(rows, tree, b)
-    }
-  }
+  if offstage != nobody { Console.print(offstage_line(offstage)) }
+  prove offstage == nobody or screen() == drawn + [offstage_line(offstage)]
 }
 
 fn print_clash(script: Script, clash: Clash) {

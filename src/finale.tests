@@ -1,4 +1,5 @@
 import random
+import ./cast { Face }
 import ./reading
 import ./revelation { Bond }
 

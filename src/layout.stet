@@ -1,7 +1,8 @@
 // Lays a family tree out in rows, with each child hanging below each of their parents.
 import ./cast { Face, oldest }
-import ./stage { stands_alone }
+import ./group { Group }
 import ./tree { Tree, lawful }
+import ./trimming { stands_alone }
 
 // A child's place among their siblings. `tip` leads to the child, and `rail` runs on beside the
 // child's descendants.
@@ -23,7 +24,7 @@ pub spec fn hangs(rows: [Row], upper: Int, lower: Int) -> Bool {
 
 // Whether a reader of the rows would find all of the tree's people but those who are offstage, and
 // exactly its parents.
-pub spec fn shows(rows: [Row], tree: Tree, offstage: [Face]) -> Bool {
+pub spec fn shows(rows: [Row], tree: Tree, offstage: Group) -> Bool {
   (every face: Face { is_drawn(rows, tree, face) != offstage.has(face) })
     and has_no_false_child(rows, tree)
     and every upper in 0..rows.size { has_every_child(rows, tree, upper) }
@@ -55,8 +56,11 @@ spec fn has_child(rows: [Row], tree: Tree, upper: Int, child: Face) -> Bool {
   }
 }
 
-pub fn lay_out(tree: Tree, offstage: [Face]) -> List<Row> {
-  spec can_be_shown = lawful(tree) and every face in offstage { stands_alone(tree, face) }
+pub fn lay_out(tree: Tree, offstage: Group) -> List<Row> {
+  spec can_be_shown = lawful(tree) and every face: Face {
+    if offstage.has(face) { stands_alone(tree, face) }
+  }
+
   claim if can_be_shown { shows(result, tree, offstage) }
 
   var rows = List<Row>()
@@ -185,9 +189,12 @@ proof fn more_rows_lose_nothing(earlier: [Row], later: [Row], tree: Tree) {
   }
 }
 
-proof fn descendants_are_drawn(rows: [Row], tree: Tree, offstage: [Face], face: Face) {
+proof fn descendants_are_drawn(rows: [Row], tree: Tree, offstage: Group, face: Face) {
   require lawful(tree), not offstage.has(face)
-  require every other in offstage { stands_alone(tree, other) }
+  require every other: Face {
+    if offstage.has(other) { stands_alone(tree, other) }
+  }
+
   require every upper in 0..rows.size { has_every_child(rows, tree, upper) }
   require every row in rows { is_drawn(rows, tree, row.face) }
   require every founder: Face {

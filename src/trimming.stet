@@ -1,94 +1,27 @@
-// The solver may cast a third party for one line, and then find that another would have done. This
-// cuts such spare faces out of the family, so that they go offstage with the bystanders.
+// Cuts a group of faces out of a family tree.
 import ./cast { Face, cast_size }
+import ./group { Group, union }
+import ./likeness { blood_is_kept, have_same_ties, line_is_kept }
 import ./revelation { Revelation }
-import ./stage { is_named, offstage_line, stands_alone }
-import ./tree { Person, Tree }
+import ./tree { Person, Tree, lawful, lawful_pair, related }
 
-// Some of the cast, with a bit for each face.
-type Group = u8 where it <= everyone
-const everyone: u8 = (1 << cast_size) - 1
-
-fn is_in(face: Face, group: Group) -> Bool { ((group >> Int(face)) & 1) == 1 }
-fn members(group: Group) -> List<Face> { Face.all.filter(face => is_in(face, group)) }
-
-// Whether no line names any of the group, and the tree would fit without them all.
-spec fn is_spare(group: Group, tree: Tree, plot: [Revelation]) -> Bool {
-  without(tree, group).fits(plot)
-    and every face: Face { not (is_in(face, group) and is_named(face, plot)) }
-}
-
-// Whether any unnamed faces that the tree could do without have no part in it already.
-pub spec fn has_nobody_to_spare(tree: Tree, plot: [Revelation]) -> Bool {
-  every group: Group, face: Face {
-    if is_spare(group, tree, plot) and is_in(face, group) { stands_alone(tree, face) }
+// Whether the face has no other face, parent, child or spouse.
+pub spec fn stands_alone(tree: Tree, face: Face) -> Bool {
+  every other: Face {
+    (other == face or not tree.is_same(face, other))
+      and not tree.is_parent(other, face)
+      and not tree.is_parent(face, other)
+      and not tree.is_married(other, face)
+      and not tree.is_married(face, other)
   }
-}
-
-// Whether the tree is the one that was found, but for this group of spare faces.
-spec fn is_trimmed(tree: Tree, gone: Group, found: Tree, plot: [Revelation]) -> Bool {
-  if gone == 0 {
-    tree == found
-  } else {
-    tree == without(found, gone) and is_spare(gone, found, plot)
-  }
-}
-
-// Cuts off as many unnamed faces as can go together. Every group is tried, since some faces can
-// only go if others do, and some only if others stay.
-pub fn trim(found: Tree, plot: [Revelation]) -> Tree {
-  claim if found.fits(plot) { result.fits(plot) }
-  claim has_nobody_to_spare(result, plot)
-  claim any cut: Group {
-    is_trimmed(result, cut, found, plot) and every other: Group {
-      if is_spare(other, found, plot) { other.count_ones() <= cut.count_ones() }
-    }
-  }
-
-  var tree = found, gone: Group = 0
-  for group in 1..everyone + 1 {
-    invariant is_trimmed(tree, gone, found, plot)
-    invariant every tried: Group {
-      if tried < group and is_spare(tried, found, plot) { tried.count_ones() <= gone.count_ones() }
-    }
-
-    if can_go(group, found, plot) and is_better(group, gone) {
-      gone = group
-      tree = without(found, group)
-    }
-  }
-
-  // If more faces could go, they'd have made a larger group together with those that did.
-  prove every more: Group, face: Face {
-    if is_spare(more, tree, plot) and is_in(face, more) { is_in(face, gone) }
-  } by {
-    both = union(gone, more)
-    two_cuts_make_one(found, gone, more)
-    prove is_spare(both, found, plot)
-  }
-
-  tree
-}
-
-fn can_go(group: Group, tree: Tree, plot: [Revelation]) -> Bool {
-  claim result == is_spare(group, tree, plot)
-
-  not members(group).any(face => plot.any(line => line.names(face)))
-    and without(tree, group).fits(plot)
-}
-
-// The larger group is better, or in a tie the one whose line comes first alphabetically.
-fn is_better(group: Group, other: Group) -> Bool {
-  if group.count_ones() != other.count_ones() { return group.count_ones() > other.count_ones() }
-  offstage_line(members(group)) < offstage_line(members(other))
 }
 
 // Makes each face of the group a stranger to everyone.
-fn without(tree: Tree, gone: Group) -> Tree {
+pub fn without(tree: Tree, group: Group) -> Tree {
   // Those who remain keep their ages and their ties to each other, and there are no other ties.
-  claim every face: Face { is_in(face, gone) or result.age(face) == tree.age(face) }
+  claim every face: Face { group.has(face) or result.age(face) == tree.age(face) }
   claim every a: Face, b: Face {
-    both_remain = not is_in(a, gone) and not is_in(b, gone)
+    both_remain = not group.has(a) and not group.has(b)
     result.is_same(a, b) == (a == b or (both_remain and tree.is_same(a, b)))
       and result.is_parent(a, b) == (both_remain and tree.is_parent(a, b))
       and result.is_married(a, b) == (both_remain and tree.is_married(a, b))
@@ -96,65 +29,57 @@ fn without(tree: Tree, gone: Group) -> Tree {
 
   // two_cuts_make_one needs to know just how the result is stored.
   claim every face: Face {
-    result.leads[Int(face)] == lead_without(tree, gone, face)
-      and result.people[Int(face)] == person_without(tree, gone, face)
+    result.leads[Int(face)] == lead_without(tree, group, face)
+      and result.people[Int(face)] == person_without(tree, group, face)
   }
 
   var rest = tree
   for index, face in Face.all {
     invariant every done: Face {
       if Int(done) < index {
-        rest.leads[Int(done)] == lead_without(tree, gone, done)
-          and rest.people[Int(done)] == person_without(tree, gone, done)
+        rest.leads[Int(done)] == lead_without(tree, group, done)
+          and rest.people[Int(done)] == person_without(tree, group, done)
       }
     }
 
-    rest.leads[index] = lead_without(tree, gone, face)
-    rest.people[index] = person_without(tree, gone, face)
+    rest.leads[index] = lead_without(tree, group, face)
+    rest.people[index] = person_without(tree, group, face)
   }
 
   prove every a: Face, b: Face {
-    rest.is_same(a, b)
-      == (a == b or (not is_in(a, gone) and not is_in(b, gone) and tree.is_same(a, b)))
+    rest.is_same(a, b) == (a == b or (not group.has(a) and not group.has(b) and tree.is_same(a, b)))
   }
 
   prove every relative: Face?, face: Face {
-    (remaining_face(tree, gone, relative) is some(left) and rest.is_same(left, face))
-      == (relative is some(named) and tree.is_same(named, face) and not is_in(face, gone))
+    (remaining_face(tree, group, relative) is some(left) and rest.is_same(left, face))
+      == (relative is some(named) and tree.is_same(named, face) and not group.has(face))
   }
 
   rest
 }
 
-fn lead_without(tree: Tree, gone: Group, face: Face) -> Face {
-  if is_in(face, gone) { face } else { remaining_face(tree, gone, face) else face }
+fn lead_without(tree: Tree, group: Group, face: Face) -> Face {
+  if group.has(face) { face } else { remaining_face(tree, group, face) else face }
 }
 
-fn person_without(tree: Tree, gone: Group, face: Face) -> Person {
-  if is_in(face, gone) { return Person { age: face.looks } }
+fn person_without(tree: Tree, group: Group, face: Face) -> Person {
+  if group.has(face) { return Person { age: face.looks } }
   person = tree.person(face)
   Person {
     age: person.age,
-    mother: remaining_face(tree, gone, person.mother),
-    father: remaining_face(tree, gone, person.father),
-    spouse: remaining_face(tree, gone, person.spouse),
+    mother: remaining_face(tree, group, person.mother),
+    father: remaining_face(tree, group, person.father),
+    spouse: remaining_face(tree, group, person.spouse),
   }
 }
 
-// Returns the first of a person's faces that isn't gone, if there is one.
-fn remaining_face(tree: Tree, gone: Group, person: Face?) -> Face? {
+// Returns the first of a person's faces that isn't in the group, if there is one.
+fn remaining_face(tree: Tree, group: Group, person: Face?) -> Face? {
   known_as = try person
-  Face.all.first_where(face => tree.is_same(face, known_as) and not is_in(face, gone))
+  Face.all.first_where(face => tree.is_same(face, known_as) and not group.has(face))
 }
 
-spec fn union(a: Group, b: Group) -> Group {
-  claim every face: Face { is_in(face, result) == (is_in(face, a) or is_in(face, b)) }
-  claim result == a or result.count_ones() > a.count_ones()
-
-  a | b
-}
-
-proof fn two_cuts_make_one(tree: Tree, first: Group, second: Group) {
+pub proof fn two_cuts_make_one(tree: Tree, first: Group, second: Group) {
   claim without(without(tree, first), second) == without(tree, union(first, second))
 
   rest = without(tree, first)
@@ -176,4 +101,31 @@ proof fn two_cuts_make_one(tree: Tree, first: Group, second: Group) {
   } by {
     prove Int(Face.all[index]) == index
   }
+}
+
+// A tree still fits after a cut of faces that have no ties, and that no line names.
+pub proof fn strangers_can_be_cut(tree: Tree, group: Group, plot: [Revelation]) {
+  require tree.fits(plot)
+  require every face: Face {
+    if group.has(face) {
+      stands_alone(tree, face) and every line in plot { not line.names(face) }
+    }
+  }
+
+  claim without(tree, group).fits(plot)
+
+  rest = without(tree, group)
+  prove have_same_ties(tree, rest)
+  prove every a: Face, b: Face { related(rest, a, b) == related(tree, a, b) } by {
+    blood_is_kept(tree, rest, a, b)
+  }
+
+  prove every face: Face { rest.has_lawful_parents(face) } by {
+    prove rest.person(face) == person_without(tree, group, face)
+    prove tree.has_lawful_parents(face)
+  }
+
+  prove every a: Face, b: Face { lawful_pair(rest, a, b) } by { prove lawful_pair(tree, a, b) }
+  prove lawful(rest)
+  prove every line in plot { rest.satisfies(line) } by { line_is_kept(tree, rest, line) }
 }

@@ -1,19 +1,14 @@
 import ./drawing { draw }
 import ./reading
-import ./stage { bystanders }
+import ./tree { Person }
 import ./verdict { judge }
 
-// Returns the solver's tree for these lines, and then the trimmed one.
+// Draws all of the solver's tree for these lines, and then just those who stay on stage.
 fn before_and_after(lines: [Str]) -> (Text, Text) {
   plot = lines.map(line => reading.read(line))
   :possible(found) = judge(plot) else panic("the plot is impossible")
-  tree = trim(found, plot)
-  (draw(found, bystanders(found, plot)).join("\n"), draw(tree, bystanders(tree, plot)).join("\n"))
-}
-
-// The claims on trim are about every Group, so they'd miss a set of faces that had none.
-test "each of the 64 sets of faces is a group" {
-  expect Set.of(List.filled_by(64, bits => members(Group(bits)))).size == 64
+  staging = arrange(found, plot)
+  (draw(found, nobody).join("\n"), draw(staging.tree, staging.offstage).join("\n"))
 }
 
 test "a spare parent is cut off, and those whom the lines need are not" {
@@ -40,18 +35,19 @@ test "a spare parent is cut off, and those whom the lines need are not" {
 
 test "the parent who isn't shared stays, since half-siblings need him" {
   (found, trimmed) = before_and_after(["d half-sister b"])
-  expect found.contains("(see above)") and trimmed == found
+  expect found.contains("(see above)") and found == "{trimmed}\nVictor (61)\nThorne (38)"
 }
 
 test "a spare face is cut off from a person whose other face is named" {
   (found, trimmed) = before_and_after(["Victor is Blair's stepfather", "d mother b"])
-  expect found.contains("Celeste = Delphine (52)") and trimmed == found.replace("Celeste = ", "")
+  expect found.contains("Celeste = Delphine (52)")
+  expect found.replace("Celeste = ", "") == "{trimmed}\nThorne (38)\nRex (23)"
 }
 
 test "a spare parent is cut off, though the rows below her have to move" {
   var tree = Tree.of_strangers()
   tree.people[Int(Face.blair)].mother = :delphine
-  expect trim(tree, [:aged(:blair, 34)]) == Tree.of_strangers()
+  expect arrange(tree, [:aged(:blair, 34)]).tree == Tree.of_strangers()
 }
 
 test "if either parent would do, the first by name goes" {
@@ -61,7 +57,7 @@ test "if either parent would do, the first by name goes" {
   }
 
   plot: List<Revelation> = [:bond(:rex, :sibling, :blair)]
-  expect bystanders(trim(tree, plot), plot) == [:celeste, :delphine, :thorne]
+  expect arrange(tree, plot).offstage.members() == [:celeste, :delphine, :thorne]
 }
 
 test "two faces go in preference to one, even if she comes first by name" {
@@ -72,12 +68,12 @@ test "two faces go in preference to one, even if she comes first by name" {
   tree.people[Int(Face.blair)] = Person { age: 30, mother: :celeste, father: :thorne }
   tree.people[Int(Face.rex)] = Person { age: 30, mother: :celeste, father: :victor }
   plot: List<Revelation> = [:bond(:rex, :related, :blair)]
-  expect bystanders(trim(tree, plot), plot) == [:delphine, :thorne, :victor]
+  expect arrange(tree, plot).offstage.members() == [:delphine, :thorne, :victor]
 }
 
 test "a whole branch of spare relatives is cut off, with all of their faces" {
   var tree = Tree.of_strangers()
   tree.leads[Int(Face.thorne)] = :victor
   tree.people[Int(Face.blair)].father = :thorne
-  expect trim(tree, [:aged(:rex, 23)]) == Tree.of_strangers()
+  expect arrange(tree, [:aged(:rex, 23)]).tree == Tree.of_strangers()
 }
