@@ -59,7 +59,7 @@ class Tree:
         return {other for other, parents in self.parents.items() if other != person and parents & own}
 
     def check_cast(self, below, lines):
-        """The offstage line lists just the missing faces, and no bystander is left in the tree."""
+        """The offstage line lists just the missing faces, and no line names one of those."""
         missing = [face for face in FACES if face not in self.who]
         drawn = [face for person in self.age for face in person.split(" = ")]
         assert sorted(drawn + missing) == FACES
@@ -68,9 +68,6 @@ class Tree:
 
         named = {face for face in FACES if any(face in line for line in lines)}
         assert named <= set(drawn)
-        for person in self.age.keys() & set(FACES) - named:
-            has_child = any(person in parents for parents in self.parents.values())
-            assert has_child or self.parents[person] or self.spouse[person], f"bystander: {person}"
 
     def without(self, faces):
         """Those who remain keep their ages, and their ties to each other."""
@@ -84,6 +81,7 @@ class Tree:
         return tree
 
     def check_nobody_is_spare(self, lines):
+        """The tree needs every group of its unnamed faces. So each has a tie to someone, too."""
         unnamed = [face for face in self.who if not any(face in line for line in lines)]
         for size in range(1, len(unnamed) + 1):
             for group in combinations(unnamed, size):
