@@ -1,10 +1,10 @@
 import random
-import ./reading
-import ./revelation
+import ./plots { line_pool, plot_of }
 import ./verdict
 
-fn why(script: [Str]) -> Text {
-  plot = script.map(line => reading.read(line))
+// Returns the explanation of the clash among these lines.
+fn why(sentences: [Str]) -> Text {
+  plot = plot_of(sentences)
   :impossible(clash) = verdict.judge(plot) else return "no clash"
   explain(clash, plot).join("\n")
 }
@@ -103,7 +103,7 @@ test "each way of being related gets a case" {
 
 test "any clash is explained, and ends in its contradiction" (seed: u32) {
   var rng = random.new(seed)
-  plot = rng.sample(revelation.all().filter(line => line is not :aged(_, age) or age % 9 == 0), 8)
+  plot = rng.sample(line_pool(), 8)
   :impossible(clash) = verdict.judge(plot) else return
   last = explain(clash, plot).last() else panic("no explanation")
   expect last.contains(", but ")

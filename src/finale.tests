@@ -1,10 +1,10 @@
 import random
 import ./cast { Face }
-import ./reading
+import ./plots { line_pool, plot_of }
 import ./revelation { Bond }
 
-fn script_of(lines: [Str]) -> Script {
-  Script { rank: :intern, opener: :computer, plot: lines.map(line => reading.read(line)) }
+fn script_of(sentences: [Str]) -> Script {
+  Script { rank: :intern, opener: :computer, plot: plot_of(sentences) }
 }
 
 fn printed() -> Text { Console.print.calls.map(call => call.args.t).join("\n") }
@@ -21,8 +21,8 @@ test "a challenge to a possible plot loses, and the tree is printed" {
 }
 
 // Returns what's printed below the heading.
-fn ending(lines: [Str]) -> Text {
-  _ = print_verdict(script_of(lines))
+fn ending(sentences: [Str]) -> Text {
+  _ = print_verdict(script_of(sentences))
   printed().lines()[1..].join("\n")
 }
 
@@ -97,7 +97,7 @@ fn plot_hole(plot: [Revelation]) -> PlotHole? {
 // Prints the verdicts on many random plots, and returns those that were impossible.
 fn plot_holes(seed: Int) -> List<PlotHole> {
   var rng = random.new(seed)
-  lines = revelation.all().filter(line => line is not :aged(_, age) or age % 9 == 0)
+  lines = line_pool()
   var plots = List.filled_by(10, _ => rng.sample(lines, 10))
 
   // An elder can't be most kinds of third party, so these are argued over ages, case by case.

@@ -1,11 +1,9 @@
-import ./reading
+import ./plots { honest_plot, plot_of }
 import ./verdict { judge }
-
-fn script(lines: [Str]) -> List<Revelation> { lines.map(line => reading.read(line)) }
 
 test "a blunt contradiction is always challenged" {
   var rival = Rival.new(each(Rank.all), each(0..5))
-  plot = script(
+  plot = plot_of(
     each(
       ["Rex is 30", "Rex is 31"],
       ["Rex is Blair's father", "Blair is Rex's mother"],
@@ -18,7 +16,7 @@ test "a blunt contradiction is always challenged" {
 }
 
 test "a clash of two lines is challenged even when it's too deep for the rival's effort" {
-  plot = script([
+  plot = plot_of([
     "Rex is 85",
     "Celeste is Thorne's twin",
     "Victor is back from the dead",
@@ -31,7 +29,7 @@ test "a clash of two lines is challenged even when it's too deep for the rival's
 
 test "a possible plot of two lines is never challenged on a hunch" {
   var rival = Rival.new(:intern, 0)
-  expect rival.opinion(script(["Rex is Blair's grandfather", "Celeste is Thorne's twin"]))
+  expect rival.opinion(plot_of(["Rex is Blair's grandfather", "Celeste is Thorne's twin"]))
     == :consistent
 }
 
@@ -45,13 +43,13 @@ const buried: List<Str> = [
 ]
 
 test "a buried contradiction gets past the intern, but not the showrunner" {
-  expect judge(script(buried)) is :impossible(_)
-  expect Rival.new(:intern, 0).opinion(script(buried)) == :unsure
-  expect Rival.new(:showrunner, 0).opinion(script(buried)) == :broken
+  expect judge(plot_of(buried)) is :impossible(_)
+  expect Rival.new(:intern, 0).opinion(plot_of(buried)) == :unsure
+  expect Rival.new(:showrunner, 0).opinion(plot_of(buried)) == :broken
 }
 
 test "a rival that was fooled challenges if the player adds another line" {
-  var rival = Rival.new(:intern, 0), plot = script(buried)
+  var rival = Rival.new(:intern, 0), plot = plot_of(buried)
   plot.push(rival.write(plot))
   plot.push(:aged(:thorne, 99))
   expect rival.respond(plot) == :challenge
@@ -100,7 +98,7 @@ test "the rival still answers when every possible line has been said" {
 }
 
 test "a rival that was fooled doesn't flatly contradict the line that fooled it" {
-  plot = script(buried)
+  plot = plot_of(buried)
   for seed in 0..100 {
     var rival = Rival.new(:intern, seed)
     line = rival.write(plot)
@@ -161,11 +159,7 @@ test "every kind of line is written both honestly and as a plant, parenthood and
 test "the higher the rank, the more plants it sees through" {
   var rng = random.new(1), broken = List<List<Revelation>>()
   for round in 0..100 {
-    var plot = List<Revelation>()
-    for _ in 0..3 + round % 8 {
-      plot.push(writing.honest(plot, writing.pitch(plot, edit rng)) else panic("out of lines"))
-    }
-
+    var plot = honest_plot(3 + round % 8, edit rng)
     plot.push(writing.plant(plot, writing.pitch(plot, edit rng, :plant), 3) else continue)
     broken.push(plot)
   }

@@ -1,4 +1,5 @@
 import random
+import ./plots { line_pool }
 import ./revelation
 
 // Returns whether the plot is possible, having checked the solver's evidence either way.
@@ -36,8 +37,7 @@ test "any two lines get an answer that passes its check" {
 // Keeping only the lines that fit leads to tight plots, where the next line is hard to decide.
 test "every line of a long plot gets an answer that passes its check" (seed: u32) {
   var rng = random.new(seed), plot = List<Revelation>()
-  lines = revelation.all().filter(line => line is not :aged(_, age) or age % 9 == 0)
-  for line in rng.sample(lines, 30) {
+  for line in rng.sample(line_pool(), 30) {
     plot.push(line)
     if not is_possible(plot) { _ = plot.pop() }
   }

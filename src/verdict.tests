@@ -1,6 +1,6 @@
 import random
 import ./cast { Face }
-import ./reading
+import ./plots { line_pool, plot_of }
 import ./revelation { Bond }
 
 fn clashing(plot: [Revelation]) -> List<Revelation> {
@@ -38,66 +38,74 @@ expect judge([]) is :possible(_)
 
 test "a clash has no line to spare" (seed: u32) {
   var rng = random.new(seed)
-  plot = rng.sample(revelation.all().filter(line => line is not :aged(_, age) or age % 9 == 0), 8)
+  plot = rng.sample(line_pool(), 8)
   lines = clashing(plot)
   for spare in lines {
     expect judge(lines.filter(line => line != spare)) is :possible(_)
   }
 }
 
-fn plot_of(story: Str) -> List<Revelation> { story.split('.').map(line => reading.read(line)) }
-fn is_possible(story: Str) -> Bool { judge(plot_of(story)) is :possible(_) }
-fn all_clash(story: Str) -> Bool { clashing(plot_of(story)) == plot_of(story) }
+fn makes_sense(story: [Str]) -> Bool { judge(plot_of(story)) is :possible(_) }
+fn all_clash(story: [Str]) -> Bool { clashing(plot_of(story)) == plot_of(story) }
 
 test "two sons who aren't brothers are one man" {
-  story = "Victor is Rex's father. Victor is Thorne's father. "
-    + each("Rex is an only child", "Rex is not Thorne's brother")
+  story = [
+    "Victor is Rex's father",
+    "Victor is Thorne's father",
+    each("Rex is an only child", "Rex is not Thorne's brother"),
+  ]
   expect judge(plot_of(story)) is :possible(tree) and tree.is_same(:rex, :thorne)
-  expect all_clash("{story}. Rex was seen with Thorne")
+  expect all_clash(story + ["Rex was seen with Thorne"])
 }
 
 test "a denial covers a person's other faces, and what only follows from other lines" {
-  expect all_clash("Rex is not married to Blair. Thorne is married to Blair. Rex is really Thorne")
-  expect all_clash("Rex is single. Blair is married to Thorne. Rex is really Thorne")
-  expect all_clash(
-    "Victor is not Blair's grandfather. Victor is Rex's father. Rex is Blair's father"
-  )
+  expect all_clash([
+    "Rex is not married to Blair",
+    "Thorne is married to Blair",
+    "Rex is really Thorne",
+  ])
+  expect all_clash(["Rex is single", "Blair is married to Thorne", "Rex is really Thorne"])
+  expect all_clash([
+    "Victor is not Blair's grandfather",
+    "Victor is Rex's father",
+    "Rex is Blair's father",
+  ])
 }
 
 test "an aunt takes three generations, but needn't be the elder" {
-  expect is_possible("Celeste is Blair's aunt. Blair is 63")
-  expect all_clash("Celeste is Blair's aunt. Blair is 64")
-  expect is_possible("Celeste is Blair's aunt. Blair is older than Celeste")
+  expect makes_sense(["Celeste is Blair's aunt", "Blair is 63"])
+  expect all_clash(["Celeste is Blair's aunt", "Blair is 64"])
+  expect makes_sense(["Celeste is Blair's aunt", "Blair is older than Celeste"])
 }
 
 test "cousins take five people" {
-  story = "Rex is Blair's cousin. Celeste is back from the dead"
-  expect is_possible(story)
-  expect all_clash("{story}. Victor is back from the dead")
+  story = ["Rex is Blair's cousin", "Celeste is back from the dead"]
+  expect makes_sense(story)
+  expect all_clash(story + ["Victor is back from the dead"])
 }
 
 test "a half-brother is a brother and no twin, but may be a cousin" {
-  expect all_clash("Rex is Blair's half-brother. Rex is Blair's twin")
-  expect all_clash("Rex is Blair's half-brother. Rex is not Blair's brother")
-  expect is_possible("Rex is Blair's half-brother. Rex is Blair's cousin")
+  expect all_clash(["Rex is Blair's half-brother", "Rex is Blair's twin"])
+  expect all_clash(["Rex is Blair's half-brother", "Rex is not Blair's brother"])
+  expect makes_sense(["Rex is Blair's half-brother", "Rex is Blair's cousin"])
 }
 
 test "either of two siblings-in-law may be the married one" {
-  story = "Rex is Blair's brother-in-law. Rex is single"
+  story = ["Rex is Blair's brother-in-law", "Rex is single"]
   expect judge(plot_of(story)) is :possible(tree)
     and tree.person(:blair).spouse is some(spouse)
     and tree.is_sibling(spouse, :rex)
-  expect all_clash("{story}. Blair is single")
+  expect all_clash(story + ["Blair is single"])
 }
 
 test "relatives can't marry, but may be one person" {
-  expect all_clash("Rex is related to Blair. Rex is married to Blair")
-  expect is_possible("Rex is related to Thorne. Rex is really Thorne")
+  expect all_clash(["Rex is related to Blair", "Rex is married to Blair"])
+  expect makes_sense(["Rex is related to Thorne", "Rex is really Thorne"])
 }
 
 test "a line clashes with its denial" {
   words = each("father", "grandson", "brother", "married", "related")
-  expect all_clash("r {words} t. r not {words} t")
+  expect all_clash(["r {words} t", "r not {words} t"])
 }
 
 // The count and the digest are those of the game as it was before the extended family.

@@ -1,11 +1,4 @@
-fn honest_plot(size: Size, edit rng: Rng) -> List<Revelation> {
-  var plot = List<Revelation>()
-  for _ in 0..size {
-    plot.push(honest(plot, pitch(plot, edit rng)) else panic("out of lines"))
-  }
-
-  plot
-}
+import ./plots { honest_plot }
 
 test "a line is never pitched twice, even turned round" {
   var rng = random.new(1)
