@@ -1,29 +1,14 @@
 // The computer's side of an episode. It has limited effort for deciding whether to challenge. Once
 // it has let a line pass, it works the whole plot out in order to write its own, and so may find
 // out too late that it was fooled.
+part rank
+
 import random { Rng }
 import ./revelation { Revelation }
 import ./solver { Effort }
 import ./tree { Tree, is_impossible }
 import ./verdict { Verdict, is_right, judge_fully, judge_within }
 import ./writing { clashes_with_one, is_left }
-
-// A check of a plot gets `base_steps` of the solver, and `diligence` more for each line. A short
-// plot leaves more open, so a clash in it takes longer to find, and it gets at least `zeal` divided
-// by its lines. `nerve` is what each line adds to the chance of a challenge on a hunch. `subtlety`
-// is the fewest lines in the clash of a planted contradiction.
-pub table Rank | title: Str | base_steps: Size | diligence: Size | zeal: Size | nerve: F64
-    | subtlety: Size {
-  intern     | "Intern"     | 4  | 2 | 0    | 0.005 | 3
-  veteran    | "Veteran"    | 12 | 5 | 0    | 0.025 | 3
-  showrunner | "Showrunner" | 12 | 9 | 1800 | 0.025 | 4
-}
-
-// The rival always sees through any two lines, so a plot that short is checked in full.
-pub fn Rank.effort(self, plot: [Revelation]) -> Effort {
-  if plot.size <= 2 { return :unlimited }
-  :steps(max(@base_steps + @diligence * plot.size, @zeal / plot.size))
-}
 
 // `belief` is the verdict on the plot as it stood after the rival's own last line.
 pub type Rival { pub readonly rank: Rank, belief: Verdict, rng: Rng }
@@ -108,10 +93,7 @@ pub fn Rival.respond(edit self, plot: [Revelation]) -> Move {
   if is_challenging { :challenge } else { :reveal(@write(plot)) }
 }
 
-// The longer a plot, the likelier it is that something in it is wrong.
-fn Rank.hunch_chance(self, plot: [Revelation]) -> F64 { min(@nerve * F64(plot.size - 1), 0.5) }
-
-// Plants grow likelier too, which brings a long episode to a head.
+// Plants grow likelier as the plot grows, which brings a long episode to a head.
 fn plant_chance(plot: [Revelation]) -> F64 { min(0.15 + 0.03 * F64(plot.size), 0.8) }
 
 const twist_chance = 0.6
