@@ -35,7 +35,7 @@ test "a parent whom no line names stays in the tree, if a line needs her" {
     """
 }
 
-test "so does a spouse" {
+test "a spouse whom no line names stays in the tree, if a line needs her" {
   expect ending(["Victor is Rex's father-in-law"]) == """
         Victor (61)
         └─ Blair (34), married to Rex
@@ -44,7 +44,7 @@ test "so does a spouse" {
     """
 }
 
-test "so does the other face of someone who's back from the dead" {
+test "the unnamed other face of someone who's back from the dead stays in the tree" {
   expect ending(["Blair is back from the dead"]) == """
         Blair = Celeste (34)
     Offstage this episode: Delphine, Rex, Thorne and Victor.

@@ -219,7 +219,7 @@ test "a second family that no line needs is offstage" with scenarios {
     """
 }
 
-test "rows are reworded to leave out a spare face" with scenarios {
+test "a person's spare face goes offstage, and their rows are reworded" with scenarios {
   expect trees(1351, "v stepfather t\n!\n")[0] == """
         Victor (61), married to Blair = Delphine
         Blair = Delphine (56), married to Victor
@@ -229,7 +229,7 @@ test "rows are reworded to leave out a spare face" with scenarios {
     """
 }
 
-test "rows are moved to leave out a spare parent" with scenarios {
+test "a spare parent goes offstage, and the children's rows are moved" with scenarios {
   expect trees(3507, "d not related c\nb sister v\n!\n")[0] == """
         Celeste (97)
         Delphine (79)

@@ -120,7 +120,7 @@ test "the Showrunner lets 25% to 50% of random bluffs pass" {
 }
 
 // Each plot is built on the Veteran's replies, so the digest covers those too.
-test "the Veteran's answers to random bluffs never change" {
+test "the Veteran makes its recorded moves in answer to 200 random bluffs" {
   var digest = 0
   for bluff in bluff_against(:veteran, :by_kind, 200) {
     answer = if bluff.answer is :reveal(line) { line.sentence() } else { "challenge" }

@@ -97,18 +97,27 @@ test "no other mark is overlooked either" (mark: Char) {
   expect_only_a_closing_mark_is_ignored(mark)
 }
 
-test "the other wordings" {
+test "a flourish such as evil or secretly doesn't change a line" {
   expect heard("Rex is Victor's evil twin brother") == "Rex is Victor's twin"
   expect heard("Blair and Rex are secretly married") == "Blair is married to Rex"
-  expect heard("Blair is Rex's wife") == "Blair is married to Rex"
+  expect heard("Rex is Blair's secret half brother") == "Rex is Blair's half-brother"
+}
+
+test "a mutual bond can have both faces as its subject" {
   expect heard("Blair and Rex were seen together") == "Blair was seen with Rex"
   expect heard("Rex and Victor are the same person") == "Rex is really Victor"
-  expect heard("Rex is Blair's secret half brother") == "Rex is Blair's half-brother"
   expect heard("Rex and Blair are half siblings") == "Rex is Blair's half-brother"
   expect heard("Rex and Blair are cousins") == "Rex is Blair's cousin"
-  expect heard("Rex's cousin is Blair") == "Blair is Rex's cousin"
-  expect heard("b niece v") == "Victor is Blair's uncle"
   expect heard("Rex and Blair are related") == "Rex is related to Blair"
+}
+
+test "a mutual bond starts with the face that its noun describes" {
+  expect heard("Blair is Rex's wife") == "Blair is married to Rex"
+  expect heard("Rex's cousin is Blair") == "Blair is Rex's cousin"
+}
+
+test "a line can be cut down to initials and a word or two" {
+  expect heard("b niece v") == "Victor is Blair's uncle"
   expect heard("r related b") == "Rex is related to Blair"
   expect heard("r not related b") == "Rex is not related to Blair"
   expect heard("r single") == "Rex is single"

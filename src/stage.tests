@@ -50,7 +50,7 @@ test "a spare parent is cut off, though the rows below her have to move" {
   expect arrange(tree, [:aged(:blair, 34)]).tree == Tree.of_strangers()
 }
 
-test "if either parent would do, the first by name goes" {
+test "if either parent would do, the first by name goes offstage" {
   var tree = Tree.of_strangers()
   for child in [Face.blair, Face.rex] {
     tree.people[Int(child)] = Person { age: 30, mother: :delphine, father: :victor }
@@ -60,7 +60,7 @@ test "if either parent would do, the first by name goes" {
   expect arrange(tree, plot).offstage.members() == [:celeste, :delphine, :thorne]
 }
 
-test "two faces go in preference to one, even if she comes first by name" {
+test "two faces go offstage in preference to one, even if she comes first by name" {
   var tree = Tree.of_strangers()
   tree.people[Int(Face.celeste)].age = 60
   tree.people[Int(Face.thorne)].age = 80

@@ -108,13 +108,29 @@ test "a line clashes with its denial" {
   expect all_clash(["r {words} t", "r not {words} t"])
 }
 
-// The count and the digest are those of the game as it was before the extended family.
-test "a plot without the extended family is possible just when it always was" {
+// The recorded plots are drawn from just these bonds, in this order.
+const recorded_bonds: List<Bond> = [
+  :parent,
+  :not_parent,
+  :grandparent,
+  :sibling,
+  :twin,
+  :unrelated,
+  :married,
+  :parent_in_law,
+  :step_parent,
+  :older,
+  :same,
+  :seen_together,
+]
+
+// If this fails, a law or the meaning of a line has changed.
+test "2,000 plots about close family, identity and age get their recorded verdicts" {
   var lines = List<Revelation>()
   for a in Face.all {
     lines.append([:back_from_the_dead(a), :aged(a, 36), :aged(a, 64), :aged(a, 82)])
     for b in Face.all.filter(b => b != a) {
-      for bond in Bond.all[..=Int(Bond.seen_together)] { lines.push(:bond(a, bond, b)) }
+      for bond in recorded_bonds { lines.push(:bond(a, bond, b)) }
     }
   }
 
