@@ -1,7 +1,7 @@
 // Puts the argument against a plot into words.
-import ./cast { Face, oldest }
+import ./cast { Age, Face, oldest }
 import ./fact { Fact, Tie }
-import ./premises { Casting, oldest_child }
+import ./premises { Casting }
 import ./prose
 import ./refutation { Deduction, Refutation }
 import ./revelation { Revelation }
@@ -42,8 +42,8 @@ fn argue(argument: Refutation, plot: [Revelation]) -> List<Text> {
 
   :whoever_links(open, cases) = argument else return explain_case(argument, plot)
   var sentences = List<Text>()
-  narrate(open, edit sentences)
-  sentences.push("{reason(open)}, so someone is {open_role(open.fact)}.")
+  reason = narrate(open, edit sentences)
+  sentences.push("{reason}, so someone is {open_role(open.fact)}.")
   for index, casting in premises.castings(open.fact) {
     sentences.push("Suppose {supposition(open.fact, casting)}.")
     for sentence in explain_case(cases[index], plot) { sentences.push("  {sentence}") }
@@ -55,10 +55,10 @@ fn argue(argument: Refutation, plot: [Revelation]) -> List<Text> {
 fn explain_case(argument: Refutation, plot: [Revelation]) -> List<Text> {
   var sentences = List<Text>()
   match argument {
-    :absurd(contradiction) => narrate(contradiction, edit sentences)
+    :absurd(contradiction) => _ = narrate(contradiction, edit sentences)
     :whoever_links(open, _) => {
-      narrate(open, edit sentences)
-      summary = "{reason(open)}, but every choice for {open_role(open.fact)} ends in a clash"
+      reason = narrate(open, edit sentences)
+      summary = "{reason}, but every choice for {open_role(open.fact)} ends in a clash"
       sentences.push("{summary}{citation(line_numbers(argument, plot))}.")
     }
   }
@@ -125,68 +125,46 @@ fn open_role(fact: Fact) -> Text {
   }
 }
 
-// Adds the steps that lead to a deduction, each just once.
-fn narrate(deduction: Deduction, edit sentences: List<Text>) {
-  limit = age_limit(deduction)
-  match deduction.ground {
-    :stated(_) | :supposed => {}
+// Adds the sentences that lead to a deduction, each just once, and returns the words by which a
+// later sentence gives it as a reason. An arm that returns gives it no sentence of its own.
+fn narrate(deduction: Deduction, edit sentences: List<Text>) -> Text {
+  fact = deduction.fact
+  sentence = match deduction.ground {
+    :supposed => return wording(fact)
+    :stated(line) => match fact {
+      :at_most(face, age) if line is :bond(_, _, _) => age_limit(:line(line), face, age)
+      else => return line.sentence()
+    }
     :implied(from) => {
-      narrate(from, edit sentences)
-      if deduction.fact is :absurd {
-        sentences.push(law_against(source(from).fact))
-      } else if limit is none and not goes_without_saying(deduction) {
-        sentences.push_unique("{reason(from)}, so {wording(deduction.fact)}.")
+      reason = narrate(from, edit sentences)
+      match fact {
+        :absurd => law_against(from.fact)
+        :at_least(_, _) => "{reason}, so {wording(fact)}."
+        :at_most(face, age) => age_limit(from.fact, face, age)
+        // Nobody needs to be told that a mother is an ancestor, or that marriage goes both ways.
+        else => return reason
       }
     }
     :combined(first, second) => {
-      narrate(first, edit sentences)
-      narrate(second, edit sentences)
-      sentences.push_unique(
-        if deduction.fact is :absurd {
-          "{reason(first)}, but {reason(second)}."
-        } else {
-          "{reason(first)} and {reason(second)}, so {wording(deduction.fact)}."
-        }
-      )
+      one = narrate(first, edit sentences)
+      other = narrate(second, edit sentences)
+      match fact {
+        :absurd => "{one}, but {other}."
+        else => "{one} and {other}, so {wording(fact)}."
+      }
     }
   }
 
-  if limit is some(sentence) { sentences.push_unique(sentence) }
+  sentences.push_unique(sentence)
+  wording(fact)
 }
 
-// Says why a kinship puts a limit on someone's age. Returns none for any other deduction.
-fn age_limit(deduction: Deduction) -> Text? {
-  :at_most(face, age) = deduction.fact else return none
-  kinship = match deduction.ground {
-    :stated(line) if line is not :aged(_, _) => line.sentence()
-    :implied(from) => reason(from)
-    else => return none
-  }
-
-  elder = if age == oldest_child { "parent" } else { "grandparent" }
-  "{kinship}, so {face.title} has a {elder} of {oldest} at most, and is at most {age}."
-}
-
-// Nobody needs to be told that a mother is an ancestor, or that marriage goes both ways.
-fn goes_without_saying(deduction: Deduction) -> Bool {
-  deduction.ground is :implied(_) and deduction.fact is not :at_least(_, _) | :at_most(_, _)
-}
-
-// Returns the deduction that a reader would give for this one.
-fn source(deduction: Deduction) -> Deduction {
-  if deduction.ground is :implied(from) and goes_without_saying(deduction) {
-    source(from)
-  } else {
-    deduction
-  }
-}
-
-fn reason(deduction: Deduction) -> Text {
-  given = source(deduction)
-  match given.ground {
-    :stated(line) if line is :aged(_, _) or given.fact is not :at_most(_, _) => line.sentence()
-    else => wording(given.fact)
-  }
+// Says why a kinship limits a face's age. An aunt needs a parent in the tree, and a niece or a
+// cousin needs a grandparent.
+fn age_limit(kinship: Fact, face: Face, age: Age) -> Text {
+  is_aunt = kinship is :line(:bond(aunt, :aunt, _)) and aunt == face
+  elder = if is_aunt { "parent" } else { "grandparent" }
+  "{wording(kinship)}, so {face.title} has a {elder} of {oldest} at most, and is at most {age}."
 }
 
 // Names the law that a single fact breaks.

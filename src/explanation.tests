@@ -51,6 +51,10 @@ test "a limit that a kinship puts on an age is spelled out" {
     Celeste is Blair's aunt, so Blair has a grandparent of 99 at most, and is at most 63.
     Blair is 64, but Blair is at most 63.
     """
+  expect why(["Celeste is Blair's aunt", "Celeste is 82"]) == """
+    Celeste is Blair's aunt, so Celeste has a parent of 99 at most, and is at most 81.
+    Celeste is 82, but Celeste is at most 81.
+    """
 }
 
 test "a case says which way round its link goes" {

@@ -10,7 +10,7 @@ import ./tree {
 }
 
 // Nobody older than these has a parent, or a grandparent, in the tree.
-pub const oldest_child = oldest - generation
+const oldest_child = oldest - generation
 const oldest_grandchild = oldest - 2 * generation
 
 // Returns the facts that hold whoever the link is.
