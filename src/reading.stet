@@ -1,5 +1,9 @@
 // Reads a revelation from what the player typed. The whole line has to match a known wording, so
 // that no word, such as a "not", is ever overlooked.
+//
+// The known wordings are written as forms, with _ for a face and # for a number. A "not" may only
+// go where a form has [not]. It turns the line into its denial, as `Bond.denial` gives it, and a
+// line that has no denial is refused with a list of those that do.
 import ./cast { Age, Face, oldest, youngest }
 import ./revelation { Bond, Revelation }
 
@@ -47,13 +51,34 @@ table Family      | woman: Str        | man: Str         | either: Str       | b
   siblings_in_law | "sister-in-law"   | "brother-in-law" | "sibling-in-law"  | :sibling_in_law | false
 }
 
-// The nouns that can describe both faces at once.
-const plurals: List<(Str, Bond)> = [
-  ("siblings", :sibling),
-  ("twins", :twin),
-  ("cousins", :cousin),
-  ("half-siblings", :half_sibling),
-  ("siblings-in-law", :sibling_in_law),
+// A way to word a bond, other than with a family's noun. With `is_reversed`, the face that's typed
+// first is the bond's second.
+data Phrase { form: Str, bond: Bond, is_reversed: Bool = false }
+
+const phrases: List<Phrase> = [
+  Phrase { form: "_ is [not] _", bond: :same },
+  Phrase { form: "_ and _ are [not] same person", bond: :same },
+  Phrase { form: "_ and _ are [not] one person", bond: :same },
+  Phrase { form: "_ was seen with _", bond: :seen_together },
+  Phrase { form: "_ and _ were seen together", bond: :seen_together },
+  Phrase { form: "_ seen with _", bond: :seen_together },
+  Phrase { form: "_ seen _", bond: :seen_together },
+  Phrase { form: "_ is [not] married to _", bond: :married },
+  Phrase { form: "_ and _ are [not] married", bond: :married },
+  Phrase { form: "_ [not] married _", bond: :married },
+  Phrase { form: "_ is older than _", bond: :older },
+  Phrase { form: "_ older _", bond: :older },
+  Phrase { form: "_ is younger than _", bond: :older, is_reversed: true },
+  Phrase { form: "_ younger _", bond: :older, is_reversed: true },
+  Phrase { form: "_ is [not] related to _", bond: :related },
+  Phrase { form: "_ and _ are [not] related", bond: :related },
+  Phrase { form: "_ [not] related _", bond: :related },
+  Phrase { form: "_ unrelated _", bond: :unrelated },
+  Phrase { form: "_ and _ are [not] siblings", bond: :sibling },
+  Phrase { form: "_ and _ are [not] twins", bond: :twin },
+  Phrase { form: "_ and _ are [not] cousins", bond: :cousin },
+  Phrase { form: "_ and _ are [not] half-siblings", bond: :half_sibling },
+  Phrase { form: "_ and _ are [not] siblings-in-law", bond: :sibling_in_law },
 ]
 
 // A line's words, with _ in place of each face and # in place of each number.
@@ -94,12 +119,17 @@ pub fn read(line: Str) -> Revelation {
 }
 
 fn about_one(wording: Str, face: Face, numbers: [Text]) -> Revelation {
+  for (form, line) in [
+    ("_ is [not] single", Revelation.single(face)),
+    ("_ [not] single", Revelation.single(face)),
+    ("_ is [not] only child", Revelation.only_child(face)),
+    ("_ [not] only child", Revelation.only_child(face)),
+  ] {
+    if match_form(wording, form) is some(stance) { return stance.apply(line) }
+  }
+
   match wording {
     "_ is back from dead" | "_ is back" | "_ back" => :back_from_the_dead(face)
-    "_ is single" | "_ single" => :single(face)
-    "_ is only child" | "_ only child" => :only_child(face)
-    "_ is not single" | "_ not single" | "_ is not only child" | "_ not only child" =>
-      fail Unreadable.cannot_be_denied
     "_ is #" | "_ is # years old" | "_ #" => {
       years = numbers[0].to_int() else fail Unreadable.age_out_of_range
       :aged(face, Age.of(years) else fail Unreadable.age_out_of_range)
@@ -109,31 +139,18 @@ fn about_one(wording: Str, face: Face, numbers: [Text]) -> Revelation {
 }
 
 fn about_two(wording: Str, a: Face, b: Face) -> Revelation {
-  match wording {
-    "_ is _" | "_ and _ are same person" | "_ and _ are one person" => :bond(a, :same, b)
-    "_ was seen with _" | "_ and _ were seen together" | "_ seen with _" | "_ seen _" | "_ is not _"
-      | "_ and _ are not same person" | "_ and _ are not one person" => :bond(a, :seen_together, b)
-    "_ is married to _" | "_ and _ are married" | "_ married _" => :bond(a, :married, b)
-    "_ is not married to _" | "_ and _ are not married" | "_ not married _" =>
-      :bond(a, :not_married, b)
-    "_ is older than _" | "_ older _" => :bond(a, :older, b)
-    "_ is younger than _" | "_ younger _" => :bond(b, :older, a)
-    "_ is related to _" | "_ and _ are related" | "_ related _" => :bond(a, :related, b)
-    "_ is not related to _" | "_ and _ are not related" | "_ not related _" | "_ unrelated _" =>
-      :bond(a, :unrelated, b)
-    else => by_noun(wording, a, b)
+  for phrase in phrases {
+    stance = match_form(wording, phrase.form) else continue
+    return stance.apply(bond_line(a, phrase.bond, b, phrase.is_reversed))
   }
+
+  by_noun(wording, a, b)
 }
 
 fn by_noun(wording: Str, a: Face, b: Face) -> Revelation {
-  for (plural, bond) in plurals {
-    if wording == "_ and _ are {plural}" { return :bond(a, bond, b) }
-    if wording == "_ and _ are not {plural}" { return :bond(a, deny(bond), b) }
-  }
-
   for family in Family.all {
     for noun in [family.woman, family.man, family.either] {
-      (place, is_denied) = find_subject(wording, noun) else continue
+      (place, stance) = find_subject(wording, noun) else continue
       (subject, other) = if place is :first { (a, b) } else { (b, a) }
       own_noun = match subject.sex {
         :woman => family.woman
@@ -142,33 +159,47 @@ fn by_noun(wording: Str, a: Face, b: Face) -> Revelation {
 
       if noun != own_noun and noun != family.either { fail Unreadable.wrong_sex(subject, noun) }
 
-      bond = if is_denied { deny(family.bond) } else { family.bond }
-      return if family.is_reversed {
-        :bond(other, bond, subject)
-      } else {
-        :bond(subject, bond, other)
-      }
+      return stance.apply(bond_line(subject, family.bond, other, family.is_reversed))
     }
   }
 
   fail Unreadable.unknown_wording
 }
 
-fn deny(bond: Bond) -> Bond { bond.denial() else fail Unreadable.cannot_be_denied }
+fn bond_line(a: Face, bond: Bond, b: Face, is_reversed: Bool) -> Revelation {
+  if is_reversed { :bond(b, bond, a) } else { :bond(a, bond, b) }
+}
 
 type Place = first | second
 
 // Returns which face the noun describes, and whether the wording denies it.
-fn find_subject(wording: Str, noun: Str) -> (Place, Bool)? {
-  for (denial, is_denied) in [("", false), ("not ", true)] {
-    if wording == "_ is {denial}_'s {noun}"
-        or wording == "_ is {denial}{noun} of _"
-        or wording == "_ {denial}{noun} _" {
-      return (:first, is_denied)
-    }
-
-    if wording == "_'s {noun} is {denial}_" { return (:second, is_denied) }
+fn find_subject(wording: Str, noun: Str) -> (Place, Stance)? {
+  if not wording.contains(noun) { return none }  // This saves building its forms.
+  for form in ["_ is [not] _'s {noun}", "_ is [not] {noun} of _", "_ [not] {noun} _"] {
+    if match_form(wording, form) is some(stance) { return (:first, stance) }
   }
 
-  none
+  (:second, try match_form(wording, "_'s {noun} is [not] _"))
+}
+
+type Stance = affirms | denies
+
+// Returns none if the wording isn't this form, with or without its "not".
+fn match_form(wording: Str, form: Str) -> Stance? {
+  (before, some(after)) = form.cut_text("[not] ") else {
+    return if wording == form { :affirms } else { none }
+  }
+
+  rest = try wording.strip_prefix(before)
+  match try rest.strip_suffix(after) {
+    "" => :affirms
+    "not " => :denies
+    else => none
+  }
+}
+
+fn Stance.apply(self, line: Revelation) -> Revelation {
+  if self is :affirms { return line }
+  if line is :bond(a, bond, b) and bond.denial() is some(denial) { return :bond(a, denial, b) }
+  fail Unreadable.cannot_be_denied
 }

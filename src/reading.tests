@@ -160,9 +160,11 @@ test "a denial can be worded in every form" {
 
 test "however a line that can be denied is worded, a not in it makes its denial" {
   offered = Unreadable.cannot_be_denied.message().cut(':').1 else panic("nothing is offered")
-  phrases = offered.trim_suffix(".").split(',').map(phrase => "{phrase}")
+  terms = offered.trim_suffix(".").split(',').map(term => "{term}")
     + ["", "one person"]
-    + plurals.map(plural => "{plural.0}")
+    + phrases
+      .filter_map(phrase => phrase.form.strip_prefix("_ and _ are [not] "))
+      .map(term => "{term}")
     + Family.all.map(family => "{family.man}")
     + Family.all.map(family => "{family.either}")
   var denied = Set<Bond>()
@@ -176,8 +178,8 @@ test "however a line that can be denied is worded, a not in it makes its denial"
     "Rex and Victor are ? X",
     "r ? X v",
   ] {
-    for phrase in phrases {
-      wording = form.replace("X", phrase)
+    for term in terms {
+      wording = form.replace("X", term)
       line = read(wording.replace("?", "")) catch _ { continue }
       if line is :bond(a, bond, b) and bond.denial() is some(denial) {
         expect read(wording.replace("?", "not")) == :bond(a, denial, b)
@@ -187,6 +189,12 @@ test "however a line that can be denied is worded, a not in it makes its denial"
   }
 
   expect denied.size == offered.split(',').count()
+}
+
+test "every phrase for a bond that can be denied has a place for the not" {
+  for phrase in phrases {
+    expect phrase.bond.denial() is none or phrase.form.contains("[not] ")
+  }
 }
 
 test "denying any other kinship is refused with the list of what can be denied" {
