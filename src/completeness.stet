@@ -76,8 +76,8 @@ proof fn line_holds(tree: Tree, facts: [Fact], line: Revelation) {
     }
   }
 
-  if is_denial(line) {
-    denied_line_holds(tree, facts, line)
+  if is_prohibition(line) {
+    prohibition_holds(tree, facts, line)
   } else {
     prove if needs_link(:line(line)) { outright(line).has(:line(line)) }
     link_is_known(tree, facts, :line(line))
@@ -94,8 +94,9 @@ spec fn depth(line: Revelation) -> Int {
   }
 }
 
-// These lines don't break down at all.
-spec fn is_denial(line: Revelation) -> Bool {
+// These lines only forbid something, and no tie says as much. They have no link and don't break
+// down, so `combine_line_and_tie` in fact.stet applies them whole.
+spec fn is_prohibition(line: Revelation) -> Bool {
   line is :single(_) | :only_child(_) | :bond(_, :not_grandparent | :not_sibling | :not_married, _)
 }
 
@@ -108,8 +109,8 @@ proof fn link_is_known(tree: Tree, facts: [Fact], open: Fact) {
   }
 }
 
-proof fn denied_line_holds(tree: Tree, facts: [Fact], line: Revelation) {
-  require mirrors(tree, facts), is_denial(line), knows(facts, :line(line))
+proof fn prohibition_holds(tree: Tree, facts: [Fact], line: Revelation) {
+  require mirrors(tree, facts), is_prohibition(line), knows(facts, :line(line))
   claim tree.satisfies(line)
 
   match line {
@@ -132,7 +133,7 @@ proof fn denied_line_holds(tree: Tree, facts: [Fact], line: Revelation) {
       not (tree.is_parent(a, link) and tree.is_parent(link, b))
     } by {
       from_two(facts, :line(line), :tie(a, :parent, link))
-      denials_hold(tree, facts, link, b)
+      apart_and_not_parent_hold(tree, facts, link, b)
     }
     else => {}
   }
@@ -186,7 +187,7 @@ proof fn fact_is_borne_out(tree: Tree, facts: [Fact], fact: Fact) {
 
   if fact is :tie(a, :ancestor, b) { ancestry_holds(tree, facts, a, b) }
   if fact is :tie(a, _, b) {
-    denials_hold(tree, facts, a, b)
+    apart_and_not_parent_hold(tree, facts, a, b)
     strangers_stay_unrelated(tree, facts, a, b)
     twins_are_alike(tree, facts, a, b)
   }
@@ -194,7 +195,7 @@ proof fn fact_is_borne_out(tree: Tree, facts: [Fact], fact: Fact) {
 
 // Breaking a line down into facts loses none of its meaning.
 proof fn facts_make_the_line(tree: Tree, line: Revelation) {
-  require not is_denial(line)
+  require not is_prohibition(line)
   require every fact in outright(line) { bears_out(tree, fact, depth(line)) }
   require not needs_link(:line(line)) or any link: Face { is_link(tree, line, link) }
   claim tree.satisfies(line)
@@ -209,7 +210,7 @@ spec fn is_link(tree: Tree, line: Revelation, link: Face) -> Bool {
   }
 }
 
-proof fn denials_hold(tree: Tree, facts: [Fact], a: Face, b: Face) {
+proof fn apart_and_not_parent_hold(tree: Tree, facts: [Fact], a: Face, b: Face) {
   require mirrors(tree, facts)
   claim if tied(facts, a, :apart, b) { not tree.is_same(a, b) }
   claim if tied(facts, a, :not_parent, b) { not tree.is_parent(a, b) }

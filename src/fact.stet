@@ -101,8 +101,8 @@ pub fn combine(first: Fact, second: Fact) -> Fact? {
     (:gap(_, b, m), :gap(c, _, n)) if b == c and m + n > 0 => :absurd
     (:gap(a, b, years), :at_least(c, age)) if b == c and age <= oldest => :at_least(a, age + years)
     (:at_least(a, low), :at_most(b, high)) if a == b and low > high => :absurd
-    (:line(denial), :tie(a, tie, b)) => deny_tie(denial, a, tie, b)
-    (:line(denial), :line(:bond(a, bond, b))) if denies(denial, a, bond, b) => :absurd
+    (:line(line), :tie(a, tie, b)) => combine_line_and_tie(line, a, tie, b)
+    (:line(line), :line(:bond(a, bond, b))) if forbids(line, a, bond, b) => :absurd
     else => none
   }
 }
@@ -141,18 +141,18 @@ fn combine_ties(a: Face, one: Tie, b: Face, c: Face, other: Tie, d: Face) -> Fac
   }
 }
 
-// Returns what follows from a tie, given a line that denies something.
-fn deny_tie(denial: Revelation, a: Face, tie: Tie, b: Face) -> Fact? {
+// Returns what follows from a tie, given a line that rules something out.
+fn combine_line_and_tie(line: Revelation, a: Face, tie: Tie, b: Face) -> Fact? {
   claim every tree: Tree {
     if lawful(tree)
-        and tree.satisfies(denial)
+        and tree.satisfies(line)
         and holds(tree, :tie(a, tie, b))
         and result is some(fact) {
       holds(tree, fact)
     }
   }
 
-  match (denial, tie) {
+  match (line, tie) {
     (:bond(c, :not_married, d), :married) if a == c and b == d => :absurd
     (:bond(c, :half_sibling, d), :twin) if a == c and b == d => :absurd
     (:single(c), :married) if a == c => :absurd
@@ -168,15 +168,16 @@ fn one_child(a: Face, b: Face) -> Fact {
   if a.sex == b.sex { :tie(a, :same, b) } else { :absurd }
 }
 
-// Whether the bond is flatly denied. Casting its link would show that too, but in many more words.
-fn denies(denial: Revelation, a: Face, bond: Bond, b: Face) -> Bool {
+// Whether the line flatly rules the bond out. Casting the bond's link would show that too, but in
+// many more words.
+fn forbids(line: Revelation, a: Face, bond: Bond, b: Face) -> Bool {
   claim every tree: Tree {
     if result {
-      not (tree.satisfies(denial) and tree.satisfies(:bond(a, bond, b)))
+      not (tree.satisfies(line) and tree.satisfies(:bond(a, bond, b)))
     }
   }
 
-  match (denial, bond) {
+  match (line, bond) {
     (:bond(c, :not_grandparent, d), :grandparent) => a == c and b == d
     (:bond(c, :not_sibling, d), :sibling | :twin) => (a, b) == (c, d) or (a, b) == (d, c)
     (:only_child(c), :sibling | :twin) => a == c or b == c

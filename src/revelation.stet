@@ -25,7 +25,8 @@ pub table Bond    | is_mutual: Bool {
   related         | true
 }
 
-// Returns the bond that says the exact opposite, or none if this one can't be denied.
+// A bond's denial is what a player says by adding "not", and is its exact opposite. Returns none if
+// this bond can't be denied.
 pub fn Bond.denial(self) -> Bond? {
   match self {
     :parent => :not_parent
