@@ -18,8 +18,11 @@ pub table Face | title: Str | sex: Sex | looks: Age {
 }
 
 pub const cast_size = 6
+pub const pair_count = cast_size * cast_size  // This counts both orders, and a face with itself.
+
 pub const youngest = 18
 pub const oldest = 99
+pub const age_count = oldest - youngest + 1
 
 // A parent is at least this many years older than their child.
 pub const generation = 18

@@ -21,8 +21,11 @@ pub table Tie   | is_mutual: Bool {
 
 // The rules only add to a number that's within a lifetime, since a larger one has already doomed
 // the plot. So there are only so many facts, and a search for them comes to an end.
-pub type Gap = Int where 0 <= it <= 2 * oldest
-pub type Floor = Int where 0 <= it <= 3 * oldest
+pub const widest_gap = 2 * oldest  // It's the sum of two gaps.
+pub const highest_floor = oldest + widest_gap
+
+pub type Gap = Int where 0 <= it <= widest_gap
+pub type Floor = Int where 0 <= it <= highest_floor
 
 pub type Fact =
   | tie(Face, Tie, Face)

@@ -1,6 +1,7 @@
 // What a list of facts tells us, once the rules have nothing to add to it.
-import ./cast { Face }
-import ./fact { Fact, Tie, combine, implied_by }
+import ./cast { Face, age_count, cast_size, pair_count, youngest }
+import ./fact { Fact, Tie, combine, highest_floor, implied_by, widest_gap }
+import ./revelation { Bond }
 
 pub spec fn knows(facts: [Fact], fact: Fact) -> Bool {
   fact.is_trivial() or any noted in facts { noted.covers(fact) }
@@ -77,24 +78,37 @@ pub spec fn has_no_repeat(facts: [Fact]) -> Bool {
   }
 }
 
-pub const most_facts = 20_000
+// Each kind of fact has a range of serial numbers, which starts where the one before it ends.
+const absurd_serial = 0
+const tie_start = absurd_serial + 1
+const at_most_start = tie_start + Tie.all.size * pair_count
+const at_least_start = at_most_start + age_count * cast_size
+const gap_start = at_least_start + (highest_floor + 1) * cast_size
+const back_start = gap_start + (widest_gap + 1) * pair_count
+const single_start = back_start + cast_size
+const only_child_start = single_start + cast_size
+const aged_start = only_child_start + cast_size
+const bond_start = aged_start + age_count * cast_size
+pub const most_facts = bond_start + Bond.all.size * pair_count
 
-// Gives each fact a number of its own, below `most_facts`.
+// Gives each fact a number of its own, below `most_facts`, which only serves to count them. A slot
+// in the index wouldn't do, since the gaps between two faces share one, as a face's floors do.
 spec fn serial(fact: Fact) -> Int {
   match fact {
-    :absurd => 0
-    :tie(a, tie, b) => 1 + Int(a) + 6 * Int(b) + 36 * Int(tie)
-    :at_most(face, age) => 1000 + Int(face) + 6 * age
-    :at_least(face, age) => 2000 + Int(face) + 6 * age
-    :gap(a, b, years) => 5000 + Int(a) + 6 * Int(b) + 36 * years
-    :line(:back_from_the_dead(face)) => 13_000 + Int(face)
-    :line(:single(face)) => 13_100 + Int(face)
-    :line(:only_child(face)) => 13_200 + Int(face)
-    :line(:aged(face, age)) => 14_000 + Int(face) + 6 * age
-    :line(:bond(a, bond, b)) => 15_000 + Int(a) + 6 * Int(b) + 36 * Int(bond)
+    :absurd => absurd_serial
+    :tie(a, tie, b) => tie_start + Int(a) + cast_size * Int(b) + pair_count * Int(tie)
+    :at_most(face, age) => at_most_start + Int(face) + cast_size * (age - youngest)
+    :at_least(face, age) => at_least_start + Int(face) + cast_size * age
+    :gap(a, b, years) => gap_start + Int(a) + cast_size * Int(b) + pair_count * years
+    :line(:back_from_the_dead(face)) => back_start + Int(face)
+    :line(:single(face)) => single_start + Int(face)
+    :line(:only_child(face)) => only_child_start + Int(face)
+    :line(:aged(face, age)) => aged_start + Int(face) + cast_size * (age - youngest)
+    :line(:bond(a, bond, b)) => bond_start + Int(a) + cast_size * Int(b) + pair_count * Int(bond)
   }
 }
 
+// There are only so many facts, which is why the solver stops.
 pub proof fn facts_run_out(facts: [Fact]) {
   require has_no_repeat(facts)
   claim facts.size <= most_facts

@@ -1,5 +1,5 @@
 // Measures how each rank plays, over hundreds of episodes. These are the slow tests.
-import ./cast { cast_size, oldest, youngest }
+import ./cast { age_count, cast_size }
 import ./plots { honest_plot }
 
 // Stands for every line of the same kind.
@@ -59,7 +59,7 @@ fn random_line(picking: Picking, lines: [Revelation], edit rng: Rng) -> Revelati
   loop {
     line = lines[rng.below(lines.size)]
     lines_per_face = match line {
-      :aged(_, _) => oldest - youngest + 1
+      :aged(_, _) => age_count
       :bond(_, _, _) => cast_size - 1
       else => 1
     }
