@@ -2,6 +2,10 @@
 import ./cast { Age, Face, oldest, youngest }
 
 // What the first face is to the second. A mutual bond says the same with the faces swapped.
+//
+// The order of the rows fixes each seed's moves, since `all` lists the lines in this order and the
+// computer draws a random number for each in turn. Moving or adding a row changes those moves, and
+// with them the tests that have a seed and the example in README.md.
 pub table Bond    | is_mutual: Bool {
   parent          | false
   not_parent      | false
@@ -99,7 +103,8 @@ fn Revelation.turned_round(self) -> Revelation {
   if self is :bond(a, bond, b) and bond.is_mutual { :bond(b, bond, a) } else { self }
 }
 
-// Returns every revelation that a writer may make. None of them names a face twice.
+// Returns every revelation that a writer may make. None of them names a face twice. Each seed's
+// moves depend on their order.
 pub fn all() -> List<Revelation> {
   claim every face: Face, age: Age { result.has(:aged(face, age)) }
 

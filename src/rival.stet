@@ -8,7 +8,7 @@ import ./revelation { Revelation }
 import ./solver { Effort }
 import ./tree { Tree, is_impossible }
 import ./verdict { Verdict, is_right, judge_fully, judge_within }
-import ./writing { clashes_with_one, is_left }
+import ./writing { clashes_with_one, is_left, some_age_is_unsaid }
 
 // `belief` is the verdict on the plot as it stood after the rival's own last line.
 pub type Rival { pub readonly rank: Rank, belief: Verdict, rng: Rng }
@@ -105,11 +105,6 @@ fn Rival.write(edit self, plot: [Revelation]) -> Revelation {
   claim keeps_straight_face(plot, result)
 
   pitches = writing.pitch(plot, edit @rng)
-  prove if pitches.is_empty() {
-    plot.has(:aged(:rex, 20)) and plot.has(:aged(:rex, 21)) and plot.has(:aged(:rex, 22))
-  }
-
-  prove if pitches.is_empty() { is_impossible(plot[..plot.size - 1]) }
   wanted = match judge_fully(plot) {
     :possible(tree) if @rng.chance(plant_chance(plot)) =>
       writing.plant(plot, writing.pitch_plants(plot, tree, edit @rng), @rank.subtlety)
@@ -119,7 +114,7 @@ fn Rival.write(edit self, plot: [Revelation]) -> Revelation {
     :impossible(_) => writing.cover_up(plot, pitches)
   }
 
-  // At most one line before this was impossible, so nearly all of the ages are still unsaid.
+  prove not pitches.is_empty() by { some_age_is_unsaid(plot) }
   line = wanted else writing.safest(plot, pitches) else panic("no line is left")
   @belief = judge_fully(plot + [line])
   line

@@ -34,6 +34,7 @@ pub fn pitch(plot: [Revelation], edit rng: Rng, aim: Aim = :honest) -> List<Reve
     if is_left(plot, line) { result.has(line) }
   }
 
+  // With `some_age_is_unsaid`, this shows that the rival never runs out of lines.
   claim if result.is_empty() {
     every age: Age { plot.has(:aged(:rex, age)) }
   }
@@ -47,12 +48,18 @@ pub fn pitch(plot: [Revelation], edit rng: Rng, aim: Aim = :honest) -> List<Reve
 
     if line.find_in(plot) is none {
       weight = if aim is :plant { appeal(line) * handicap(line) } else { appeal(line) }
-      ranked.push((-(1.0 - rng.float()).ln() / weight, line))
+      ranked.push((finishing_time(weight, edit rng), line))
     }
   }
 
   ranked.sorted_by(entry => entry.0).map(entry => entry.1)
 }
+
+// The lines run a race, in which each one's time is drawn from an exponential distribution with its
+// weight as the rate. Sorting by those times is then the same as drawing the lines one by one, each
+// with a chance in proportion to its weight. The random number can be 0, which has no logarithm, so
+// it's taken from 1.
+fn finishing_time(weight: F64, edit rng: Rng) -> F64 { -(1.0 - rng.float()).ln() / weight }
 
 // There are many ages and few ways to come back from the dead, which these weights make up for.
 fn appeal(line: Revelation) -> F64 {
@@ -163,3 +170,10 @@ pub fn is_blunt(plot: [Revelation], line: Revelation) -> Bool {
 fn is_fair(clash: Clash) -> Bool { not clash.argument.has_cases_within_cases() }
 
 fn is_possible(plot: [Revelation]) -> Bool { judge_within(plot, :unlimited) is some(:possible(_)) }
+
+// There's always a line left, if the plot was possible before its last one. Up to there it gave Rex
+// one age at most, and the last line can add only one more. Any face and any three ages would do.
+pub proof fn some_age_is_unsaid(plot: [Revelation]) {
+  require not is_impossible(plot[..max(plot.size - 1, 0)])
+  claim not (plot.has(:aged(:rex, 20)) and plot.has(:aged(:rex, 21)) and plot.has(:aged(:rex, 22)))
+}
