@@ -4,7 +4,7 @@ import random { Rng }
 import /src/finale
 import /src/revelation { Revelation }
 import /src/script { Script }
-import /src/verdict { judge_fully }
+import /src/verdict { decide }
 import /src/writing
 
 type Theme = anything | cousins | in_laws | only_children | no_grandparents
@@ -38,18 +38,18 @@ fn Job.run(self) {
 
 // The slowest replies are those that look for a plant or a cover-up, and settle for less.
 fn reply(plot: [Revelation], pitches: [Revelation], plants: [Revelation]) {
-  wanted = match judge_fully(plot) {
+  wanted = match decide(plot) {
     :possible(_) => writing.plant(plot, plants, 4)
     :impossible(_) => writing.cover_up(plot, pitches)
   }
 
   line = wanted else writing.safest(plot, pitches) else panic("no line is left")
-  Console.print("{line.sentence()}: {judge_fully(plot + [line]) is :possible(_)}")
+  Console.print("{line.sentence()}: {decide(plot + [line]) is :possible(_)}")
 }
 
 fn reply_job(theme: Theme, plot: [Revelation], edit rng: Rng) -> Job {
   pitches = writing.pitch(plot, edit rng)
-  plants = match judge_fully(plot) {
+  plants = match decide(plot) {
     :possible(tree) => writing.pitch_plants(plot, tree, edit rng)
     :impossible(_) => []
   }
@@ -65,7 +65,7 @@ fn play_out(theme: Theme, edit rng: Rng, edit jobs: List<Job>) {
   for line in lines {
     if line.find_in(plot) is not none { continue }
     plot.push(line)
-    if judge_fully(plot) is :possible(_) {
+    if decide(plot) is :possible(_) {
       if plot.size % 10 == 0 { jobs.push(reply_job(theme, plot, edit rng)) }
     } else {
       bluff = plot.pop()

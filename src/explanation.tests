@@ -5,7 +5,7 @@ import ./verdict
 // Returns the explanation of the clash among these lines.
 fn why(sentences: [Str]) -> Text {
   plot = plot_of(sentences)
-  :impossible(clash) = verdict.judge(plot) else return "no clash"
+  :impossible(clash) = verdict.decide_and_pare(plot) else return "no clash"
   explain(clash, plot).join("\n")
 }
 
@@ -108,7 +108,7 @@ test "each way of being related gets a case" {
 test "any clash is explained, and ends in its contradiction" (seed: u32) {
   var rng = random.new(seed)
   plot = rng.sample(line_pool(), 8)
-  :impossible(clash) = verdict.judge(plot) else return
+  :impossible(clash) = verdict.decide_and_pare(plot) else return
   last = explain(clash, plot).last() else panic("no explanation")
   expect last.contains(", but ")
     or last.contains("But nobody")

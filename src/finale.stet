@@ -7,7 +7,7 @@ import ./revelation { Revelation }
 import ./script { Script, Writer }
 import ./stage { Staging, offstage_line }
 import ./tree { Tree, is_impossible, lawful }
-import ./verdict { Clash, Verdict, is_right, judge }
+import ./verdict { Clash, Verdict, is_right, decide_and_pare }
 
 const why_heading = "Here's why:"
 
@@ -88,7 +88,7 @@ pub fn settle(script: Script) -> Writer {
 pub fn print_verdict(script: Script) -> Verdict {
   claim is_right(result, script.plot) and shows_verdict(screen(), script, result)
 
-  match judge_in_order(script.plot) {
+  match decide_in_order(script.plot) {
     :possible(found) => {
       staging = stage.arrange(found, script.plot)
       print_tree(staging, script.plot)
@@ -102,7 +102,7 @@ pub fn print_verdict(script: Script) -> Verdict {
 }
 
 // If the plot is impossible, this returns a clash that ends with the line where it first broke.
-fn judge_in_order(plot: [Revelation]) -> Verdict {
+fn decide_in_order(plot: [Revelation]) -> Verdict {
   claim is_right(result, plot)
   claim if result is :impossible(clash) { pinpoints(clash, plot) }
 
@@ -111,13 +111,13 @@ fn judge_in_order(plot: [Revelation]) -> Verdict {
     invariant every shorter in 1..size { not is_impossible(plot[..shorter]) }
 
     if latest.fits(plot[..size]) { continue }
-    match judge(plot[..size]) {
+    match decide_and_pare(plot[..size]) {
       :possible(tree) => latest = tree
       :impossible(clash) => return :impossible(clash)
     }
   }
 
-  judge(plot)
+  decide_and_pare(plot)
 }
 
 fn print_tree(staging: Staging, plot: [Revelation]) {

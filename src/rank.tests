@@ -97,7 +97,7 @@ fn bluff_against(rank: Rank, picking: Picking, count: Size) -> List<Bluff> {
 }
 
 fn is_bluff(plot: [Revelation], line: Revelation) -> Bool {
-  judge_fully(plot + [line]) is :impossible(_) and not writing.is_blunt(plot, line)
+  decide(plot + [line]) is :impossible(_) and not writing.is_blunt(plot, line)
 }
 
 // Returns the percentages of the early bluffs, and of the later ones, that go unchallenged.

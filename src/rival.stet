@@ -7,7 +7,7 @@ import random { Rng }
 import ./revelation { Revelation }
 import ./solver { Effort }
 import ./tree { Tree, is_impossible }
-import ./verdict { Verdict, is_right, judge_fully, judge_within }
+import ./verdict { Verdict, is_right, decide, decide_within }
 import ./writing { clashes_with_one, is_left, some_age_is_unsaid }
 
 // `belief` is the verdict on the plot as it stood after the rival's own last line.
@@ -29,13 +29,13 @@ type Opinion = consistent | broken | unsure
 // effort.
 pub spec fn finds_consistent(rival: Rival, plot: [Revelation]) -> Bool {
   (rival.belief is :possible(tree) and tree.fits(plot))
-    or judge_within(plot, rival.rank.effort(plot)) is some(:possible(_))
+    or decide_within(plot, rival.rank.effort(plot)) is some(:possible(_))
 }
 
 // Whether the rival has a clash for this plot, in either of the same two ways.
 spec fn finds_broken(rival: Rival, plot: [Revelation]) -> Bool {
   (rival.belief is :impossible(_) and has_in_mind(rival, plot))
-    or judge_within(plot, rival.rank.effort(plot)) is some(:impossible(_))
+    or decide_within(plot, rival.rank.effort(plot)) is some(:impossible(_))
 }
 
 // Whether the line clashes with no single earlier one, or else every line that's left does.
@@ -46,7 +46,7 @@ spec fn keeps_straight_face(plot: [Revelation], line: Revelation) -> Bool {
 }
 
 fn Rival.opinion(self, plot: [Revelation]) -> Opinion {
-  checked = judge_within(plot, @rank.effort(plot))
+  checked = decide_within(plot, @rank.effort(plot))
   match (checked, @belief) {
     (some(:possible(_)), _) => :consistent
     (_, :possible(tree)) if tree.fits(plot) => :consistent
@@ -105,7 +105,7 @@ fn Rival.write(edit self, plot: [Revelation]) -> Revelation {
   claim keeps_straight_face(plot, result)
 
   pitches = writing.pitch(plot, edit @rng)
-  wanted = match judge_fully(plot) {
+  wanted = match decide(plot) {
     :possible(tree) if @rng.chance(plant_chance(plot)) =>
       writing.plant(plot, writing.pitch_plants(plot, tree, edit @rng), @rank.subtlety)
     :possible(tree) if @rng.chance(twist_chance) => writing.twist(plot, tree, pitches)
@@ -116,6 +116,6 @@ fn Rival.write(edit self, plot: [Revelation]) -> Revelation {
 
   prove not pitches.is_empty() by { some_age_is_unsaid(plot) }
   line = wanted else writing.safest(plot, pitches) else panic("no line is left")
-  @belief = judge_fully(plot + [line])
+  @belief = decide(plot + [line])
   line
 }

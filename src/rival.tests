@@ -1,6 +1,6 @@
 // The rival's rules. rank.tests has the long measurements of how it plays.
 import ./plots { plot_of }
-import ./verdict { judge }
+import ./verdict { decide_and_pare, is_possible }
 
 test "a blunt contradiction is always challenged" {
   var rival = Rival.new(each(Rank.all), each(0..5))
@@ -23,7 +23,7 @@ test "a clash of two lines is challenged even when it's too deep for the rival's
     "Victor is back from the dead",
     "Rex is Blair's brother",
   ])
-  expect judge_within(plot, Rank.intern.effort(plot)) is none
+  expect decide_within(plot, Rank.intern.effort(plot)) is none
   var rival = Rival.new(:intern, each(0..5))
   expect rival.respond(plot) == :challenge
 }
@@ -44,7 +44,7 @@ const buried: List<Str> = [
 ]
 
 test "a buried contradiction gets past the intern, but not the showrunner" {
-  expect judge(plot_of(buried)) is :impossible(_)
+  expect decide_and_pare(plot_of(buried)) is :impossible(_)
   expect Rival.new(:intern, 0).opinion(plot_of(buried)) == :unsure
   expect Rival.new(:showrunner, 0).opinion(plot_of(buried)) == :broken
 }
@@ -68,22 +68,19 @@ test "a line that fits the tree in mind is never challenged, however long the pl
   }
 
   // Sooner or later it plants a contradiction, and knows it.
-  expect judge(plot) is :impossible(_)
+  expect decide_and_pare(plot) is :impossible(_)
 }
 
 test "the rival opens with a possible line" {
   var rival = Rival.new(each(Rank.all), each(0..20))
-  expect rival.respond([]) is :reveal(line) and judge([line]) is :possible(_)
+  expect rival.respond([]) is :reveal(line) and decide_and_pare([line]) is :possible(_)
 }
 
 // Returns a possible plot that any further line would break.
 fn exhausted_plot(seed: Int) -> List<Revelation> {
   var rng = random.new(seed), plot = List<Revelation>()
   for line in writing.pitch([], edit rng) {
-    if line.find_in(plot) is none
-        and judge_within(plot + [line], :unlimited) is some(:possible(_)) {
-      plot.push(line)
-    }
+    if line.find_in(plot) is none and is_possible(plot + [line]) { plot.push(line) }
   }
 
   plot
@@ -93,7 +90,7 @@ test "the rival still answers when every possible line has been said" {
   plot = exhausted_plot(each(0..3))
   expect plot.size > 50
   var rival = Rival.new(:showrunner, 0)
-  rival.belief = judge(plot)
+  rival.belief = decide_and_pare(plot)
   expect rival.respond(plot) is :reveal(line) and line.find_in(plot) is none
   expect rival.belief is :impossible(_)
 }

@@ -1,12 +1,12 @@
 import ./drawing { draw }
 import ./plots { plot_of }
 import ./tree { Person }
-import ./verdict { judge }
+import ./verdict { decide_and_pare }
 
 // Draws all of the solver's tree for these lines, and then just those who stay on stage.
 fn before_and_after(sentences: [Str]) -> (Text, Text) {
   plot = plot_of(sentences)
-  :possible(found) = judge(plot) else panic("the plot is impossible")
+  :possible(found) = decide_and_pare(plot) else panic("the plot is impossible")
   staging = arrange(found, plot)
   (draw(found, nobody).join("\n"), draw(staging.tree, staging.offstage).join("\n"))
 }

@@ -18,8 +18,8 @@ pub spec fn is_right(verdict: Verdict, plot: [Revelation]) -> Bool {
   }
 }
 
-// Returns none if the effort runs out first.
-pub fn judge_within(plot: [Revelation], effort: Effort) -> Verdict? {
+// Finds a tree, or a clash that may have lines to spare. Returns none if the effort runs out first.
+pub fn decide_within(plot: [Revelation], effort: Effort) -> Verdict? {
   claim if result is some(verdict) { is_right(verdict, plot) }
 
   // The solver always stops, and its answer always passes its check.
@@ -40,6 +40,18 @@ pub fn judge_within(plot: [Revelation], effort: Effort) -> Verdict? {
   }
 }
 
+// Decides the plot, however long that takes.
+pub fn decide(plot: [Revelation]) -> Verdict {
+  claim is_right(result, plot)
+  claim every tree: Tree {
+    if tree.fits(plot) { result is :possible(_) }
+  }
+
+  decide_within(plot, :unlimited) else panic("unlimited effort ran out")
+}
+
+pub fn is_possible(plot: [Revelation]) -> Bool { decide(plot) is :possible(_) }
+
 // Whether some tree fits all of the other lines.
 spec fn is_needed(lines: [Revelation], needed: Revelation) -> Bool {
   any tree: Tree {
@@ -52,8 +64,9 @@ pub spec fn Clash.is_minimal(self) -> Bool {
   every line in @lines { is_needed(@lines, line) }
 }
 
-// Decides the plot, however long that takes.
-pub fn judge(plot: [Revelation]) -> Verdict {
+// Decides the plot, and then pares a clash down to the lines that it needs. On a hard plot, the
+// paring is most of the work.
+pub fn decide_and_pare(plot: [Revelation]) -> Verdict {
   claim is_right(result, plot)
   claim terminates
   claim never panics except ["deep recursion"]
@@ -65,7 +78,7 @@ pub fn judge(plot: [Revelation]) -> Verdict {
 
   claim if result is :impossible(clash) { clash.is_minimal() }
 
-  var verdict = judge_fully(plot)
+  var verdict = decide(plot)
   for index, spare in plot {
     invariant if verdict is :impossible(clash) {
       every done in plot[..index] {
@@ -74,20 +87,10 @@ pub fn judge(plot: [Revelation]) -> Verdict {
     }
 
     if verdict is :impossible(clash) and clash.lines.has(spare) {
-      without = judge_fully(clash.lines.filter(line => line != spare))
+      without = decide(clash.lines.filter(line => line != spare))
       if without is :impossible(_) { verdict = without }
     }
   }
 
   verdict
-}
-
-// Decides the plot without paring a clash down, which is most of the work on a hard one.
-pub fn judge_fully(plot: [Revelation]) -> Verdict {
-  claim is_right(result, plot)
-  claim every tree: Tree {
-    if tree.fits(plot) { result is :possible(_) }
-  }
-
-  judge_within(plot, :unlimited) else panic("unlimited effort ran out")
 }

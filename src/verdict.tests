@@ -4,7 +4,7 @@ import ./plots { line_pool, plot_of }
 import ./revelation { Bond }
 
 fn clashing(plot: [Revelation]) -> List<Revelation> {
-  match judge(plot) {
+  match decide_and_pare(plot) {
     :possible(_) => []
     :impossible(clash) => clash.lines
   }
@@ -12,7 +12,7 @@ fn clashing(plot: [Revelation]) -> List<Revelation> {
 
 test "a child's two fathers are one man, until they're seen together" {
   fathers: List<Revelation> = [:bond(:rex, :parent, :blair), :bond(:victor, :parent, :blair)]
-  expect judge(fathers) is :possible(tree) and tree.is_same(:rex, :victor)
+  expect decide_and_pare(fathers) is :possible(tree) and tree.is_same(:rex, :victor)
 
   seen = Revelation.bond(:victor, :seen_together, :rex)
   expect clashing(fathers + [:aged(:celeste, 40), seen]) == fathers + [seen]
@@ -34,18 +34,18 @@ test "siblings need a parent from the cast" {
   expect clashing([plot[0], :aged(:rex, 81)]).is_empty()
 }
 
-expect judge([]) is :possible(_)
+expect decide_and_pare([]) is :possible(_)
 
 test "a clash has no line to spare" (seed: u32) {
   var rng = random.new(seed)
   plot = rng.sample(line_pool(), 8)
   lines = clashing(plot)
   for spare in lines {
-    expect judge(lines.filter(line => line != spare)) is :possible(_)
+    expect decide_and_pare(lines.filter(line => line != spare)) is :possible(_)
   }
 }
 
-fn makes_sense(story: [Str]) -> Bool { judge(plot_of(story)) is :possible(_) }
+fn makes_sense(story: [Str]) -> Bool { decide_and_pare(plot_of(story)) is :possible(_) }
 fn all_clash(story: [Str]) -> Bool { clashing(plot_of(story)) == plot_of(story) }
 
 test "two sons who aren't brothers are one man" {
@@ -54,7 +54,7 @@ test "two sons who aren't brothers are one man" {
     "Victor is Thorne's father",
     each("Rex is an only child", "Rex is not Thorne's brother"),
   ]
-  expect judge(plot_of(story)) is :possible(tree) and tree.is_same(:rex, :thorne)
+  expect decide_and_pare(plot_of(story)) is :possible(tree) and tree.is_same(:rex, :thorne)
   expect all_clash(story + ["Rex was seen with Thorne"])
 }
 
@@ -92,7 +92,7 @@ test "a half-brother is a brother and no twin, but may be a cousin" {
 
 test "either of two siblings-in-law may be the married one" {
   story = ["Rex is Blair's brother-in-law", "Rex is single"]
-  expect judge(plot_of(story)) is :possible(tree)
+  expect decide_and_pare(plot_of(story)) is :possible(tree)
     and tree.person(:blair).spouse is some(spouse)
     and tree.is_sibling(spouse, :rex)
   expect all_clash(story + ["Blair is single"])
@@ -139,7 +139,7 @@ test "2,000 plots about close family, identity and age get their recorded verdic
     var plot = List<Revelation>()
     for line in rng.sample(lines, 20) {
       digest = digest * 2 % 1_000_000_007
-      if judge(plot + [line]) is :possible(_) {
+      if decide_and_pare(plot + [line]) is :possible(_) {
         plot.push(line)
         possible += 1
         digest += 1

@@ -4,7 +4,7 @@ import ./cast { Age }
 import ./revelation { Revelation }
 import ./solver { Effort }
 import ./tree { Tree, is_impossible }
-import ./verdict { Clash, judge, judge_fully, judge_within }
+import ./verdict { Clash, decide, decide_and_pare, decide_within, is_possible }
 
 // How many ideas to try for a line of some special kind, before settling for a plain one.
 const patience = 80
@@ -129,9 +129,9 @@ pub fn plant(plot: [Revelation], pitches: [Revelation], subtlety: Size) -> Revel
   }
 
   pitches.first_items(patience).first_where(line => {
-    judge_within(plot + [line], plant_effort) is some(:impossible(rough))
+    decide_within(plot + [line], plant_effort) is some(:impossible(rough))
       and is_fair(rough)
-      and judge(plot + [line]) is :impossible(clash)
+      and decide_and_pare(plot + [line]) is :impossible(clash)
       and clash.lines.size >= subtlety
       and is_fair(clash)
       and not is_blunt(plot, line)
@@ -159,7 +159,7 @@ pub fn is_blunt(plot: [Revelation], line: Revelation) -> Bool {
     invariant every tree in trees { tree.fits([line]) }
 
     if trees.any(tree => tree.satisfies(earlier)) { continue }
-    :possible(tree) = judge_fully([earlier, line]) else return true
+    :possible(tree) = decide([earlier, line]) else return true
     trees.push(tree)
   }
 
@@ -168,8 +168,6 @@ pub fn is_blunt(plot: [Revelation], line: Revelation) -> Bool {
 
 // An argument with cases inside its cases is too much to ask of a player.
 fn is_fair(clash: Clash) -> Bool { not clash.argument.has_cases_within_cases() }
-
-fn is_possible(plot: [Revelation]) -> Bool { judge_within(plot, :unlimited) is some(:possible(_)) }
 
 // There's always a line left, if the plot was possible before its last one. Up to there it gave Rex
 // one age at most, and the last line can add only one more. Any face and any three ages would do.

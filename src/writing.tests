@@ -10,10 +10,10 @@ test "a line is never pitched twice, even turned round" {
 test "a twist keeps the plot possible, but needs a new tree" {
   var rng = random.new(each(0..20))
   plot = honest_plot(4, edit rng)
-  :possible(tree) = judge(plot) else panic("an honest plot is possible")
+  :possible(tree) = decide_and_pare(plot) else panic("an honest plot is possible")
   line = twist(plot, tree, pitch(plot, edit rng)) else panic("a short plot has room for a twist")
   expect not tree.satisfies(line)
-  expect judge(plot + [line]) is :possible(_)
+  expect decide_and_pare(plot + [line]) is :possible(_)
 }
 
 test "a plant breaks the plot, but clashes with no single line" {
@@ -23,10 +23,10 @@ test "a plant breaks the plot, but clashes with no single line" {
     plot = honest_plot(7, edit rng)
     line = plant(plot, pitch(plot, edit rng), 4) else continue
     planted += 1
-    expect judge(plot + [line]) is :impossible(clash)
+    expect decide_and_pare(plot + [line]) is :impossible(clash)
       and clash.lines.size >= 4
       and clash.lines.has(line)
-    for earlier in plot { expect judge([earlier, line]) is :possible(_) }
+    for earlier in plot { expect decide_and_pare([earlier, line]) is :possible(_) }
   }
 
   expect planted >= 10
