@@ -1,21 +1,25 @@
 // What sets the three rivals apart.
 part of rival
 
-// A check of a plot gets `base_steps` of the solver, and `diligence` more for each line. A short
-// plot leaves more open, so a clash in it takes longer to find, and it gets at least `zeal` divided
-// by its lines. `nerve` is what each line adds to the chance of a challenge on a hunch. `subtlety`
-// is the fewest lines in the clash of a planted contradiction.
-pub table Rank | title: Str | base_steps: Size | diligence: Size | zeal: Size | nerve: F64
-    | subtlety: Size {
-  intern     | "Intern"     | 4  | 2 | 0    | 0.005 | 3
-  veteran    | "Veteran"    | 12 | 5 | 0    | 0.025 | 3
-  showrunner | "Showrunner" | 12 | 9 | 1800 | 0.025 | 4
+// `nerve` is what each line adds to the chance of a challenge on a hunch. `subtlety` is the fewest
+// lines in the clash of a planted contradiction.
+pub table Rank | title: Str   | nerve: F64 | subtlety: Size {
+  intern       | "Intern"     | 0.005      | 3
+  veteran      | "Veteran"    | 0.025      | 3
+  showrunner   | "Showrunner" | 0.025      | 4
 }
 
-// The rival always sees through any two lines, so a plot that short is checked in full.
+// Returns how much the solver may do when the rival checks this plot.
 pub fn Rank.effort(self, plot: [Revelation]) -> Effort {
+  // The rival always sees through any two lines, so a plot that short is checked in full.
   if plot.size <= 2 { return :unlimited }
-  :steps(max(@base_steps + @diligence * plot.size, @zeal / plot.size))
+  match self {
+    :intern => :steps(4 + 2 * plot.size)
+    :veteran => :steps(12 + 5 * plot.size)
+    // A short plot leaves more open, so a clash in it takes longer to find. Only the Showrunner
+    // allows for that.
+    :showrunner => :steps(max(12 + 9 * plot.size, 1800 / plot.size))
+  }
 }
 
 // The longer a plot, the likelier it is that something in it is wrong.
