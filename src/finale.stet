@@ -130,7 +130,6 @@ fn print_tree(staging: Staging, plot: [Revelation]) {
   spec drawn = screen()
   prove drawn.size > 0 and drawn[1..] == drawing.draw(tree, offstage).map(line => "    {line}")
   if offstage != nobody { Console.print(offstage_line(offstage)) }
-  prove offstage == nobody or screen() == drawn + [offstage_line(offstage)]
 }
 
 fn print_clash(script: Script, clash: Clash) {

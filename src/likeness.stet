@@ -89,7 +89,7 @@ pub proof fn blood_is_kept(tree: Tree, other: Tree, a: Face, b: Face) {
   prove every face: Face, elder: Face {
     descends(other, face, elder) == descends(tree, face, elder)
   } by {
-    descent_is_kept(tree, other, face, elder)
+    descent_is_kept(tree, other, face, elder)  // The lemma goes one way, so it's used twice.
     descent_is_kept(other, tree, face, elder)
   }
 }

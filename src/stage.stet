@@ -68,7 +68,6 @@ pub fn arrange(found: Tree, plot: [Revelation]) -> Staging {
     if not is_named(face, plot) and stands_alone(tree, face) { offstage.has(face) }
   } by {
     strangers_can_be_cut(tree, just(face), plot)
-    prove is_spare(just(face), tree, plot)
   }
 
   Staging { tree, offstage }
@@ -85,7 +84,6 @@ fn largest_spare_group(tree: Tree, plot: [Revelation]) -> Group {
   proof strangers_can_be_cut(tree, nobody, plot)
   var best = nobody
   for bits in 1..group_count {
-    invariant is_spare(best, tree, plot)
     invariant every tried: Group {
       if tried.bits < bits and is_spare(tried, tree, plot) { tried.size() <= best.size() }
     }

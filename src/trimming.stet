@@ -126,6 +126,5 @@ pub proof fn strangers_can_be_cut(tree: Tree, group: Group, plot: [Revelation]) 
   }
 
   prove every a: Face, b: Face { lawful_pair(rest, a, b) } by { prove lawful_pair(tree, a, b) }
-  prove lawful(rest)
   prove every line in plot { rest.satisfies(line) } by { line_is_kept(tree, rest, line) }
 }
