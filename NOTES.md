@@ -19,49 +19,52 @@
 10. Every line of a printed clash is used by a step of its explanation, or is cited there by number.
 
 ## Other rules
-- There are no outsiders. Any third party that a line needs is one of the six faces. A person's mother
-  or father may still be left out of the tree.
-- A challenge is about the whole plot, so whoever adds to a broken plot takes the blame.
-- Beside the brief's two laws, everyone has one mother, one father and one spouse at most, is 18 to 99,
-  and is at least 18 years older than their children. Blood relatives never marry or have a child
-  together, and a new face is of the same sex as the old one.
-- A line needn't add anything, so a writer may stall with "Rex was seen with Blair".
+These are the ones that neither SPEC.md nor README.md gives.
+
+### A season
 - The computer opens the first episode, and then the writers take turns to open.
-- A line can't be said twice in an episode, even turned round. One that's impossible by itself is
-  allowed. Parent, grandparent, their denials, stepparent, parent-in-law, aunt and older say something
-  else when they're turned round, so that's no rerun.
+- Quitting, or the end of input, ends the season with no winner and exit code 0. Input that can't be read
+  ends it in the same way, but with a message and exit code 1.
+
+### Which lines are taken
+- A line needn't add anything, so a writer may stall with "Rex was seen with Blair". One that's impossible
+  by itself is allowed too.
+- A line turned round is a rerun, unless it then says something else, as parent, grandparent, their
+  denials, stepparent, parent-in-law, aunt and older do.
 - A line is refused if it names one face twice, gives an age outside 18 to 99, or calls a man a mother
   or the like.
 - A line may end with . or !, but is refused if it starts with one, as in "!v father b".
+- Denying "single", "only child" or a kinship that has no denial is refused with a list of what can be
+  denied.
+
+### What lines mean
 - "Rex is not Victor" is taken as "Rex was seen with Victor", which means the same. So is "Rex and
-  Victor are not the same person", or "one person". Being a parent, a grandparent, a sibling, married
-  or related are the only other things that can be denied. Denying any other kinship, or "single" or
-  "only child", is refused with a list of these.
+  Victor are not the same person", or "one person".
 - An aunt or uncle is a sibling of a parent, and never one by marriage. A niece or nephew is shown
-  turned round, as a son is. Half-siblings count as siblings, also for aunts, cousins and in-laws.
-- Siblings are half-siblings if either has a parent in the tree who isn't the other's.
+  turned round, as a son is.
+- Siblings are half-siblings if either has a parent in the tree who isn't the other's. Half-siblings
+  count as siblings, also for aunts, cousins and in-laws.
 - One person's two faces are related, and aren't siblings. An only child needn't have a parent.
-- The computer writes every kind of line, both honestly and as a plant, but parenthood and identity
-  most of all.
-- No reply or verdict takes over a second.
-- Any two faces may marry, whatever their sex. There's no divorce, and every line is true at once.
-- Until the computer has no honest line left, it never plants a clash whose argument needs cases
-  within cases.
-- When its check runs out of effort, the computer may challenge on a hunch, more often in a long plot.
-  The Intern seldom does.
-- If the computer finds out that it was fooled after it let a line pass, it writes on as if nothing
-  were wrong, and challenges at its next turn.
-- The clash that's printed ends with the line where the plot first broke.
-- No case of an explanation gives a step twice. A limit that a kinship puts on an age comes with
-  its reason.
+
+### The computer
+- It writes about parenthood and identity most of all.
+- Until it has no honest line left, it never plants a clash whose argument needs cases within cases. So
+  the Showrunner may see through every such plant.
+- When its check runs out of effort, it may challenge on a hunch, more often in a long plot. The Intern
+  seldom does.
+- If it finds out that it was fooled after it let a line pass, it writes on as if nothing were wrong, and
+  challenges at its next turn.
+
+### A printed tree
+- Where the plot leaves an age open, the tree stays near to a fixed age for that face.
+- Faces go offstage from the tree that was found, and no other family is sought. A denial names its
+  faces, so they stay, and a refused line names nobody. If two groups of the same size could go, the one
+  whose offstage line comes first alphabetically does. That line comes directly under the tree, unindented
+  and in alphabetical order, and there's none after a plot hole.
+
+### A plot hole
+- No case of an explanation gives a step twice. A limit that a kinship puts on an age comes with its
+  reason.
 - A sentence that sums up cases also cites the lines behind the earlier steps that it builds on. It
   doesn't cite a line just for having led to the supposition above it.
-- From the tree that was found, as many unnamed faces are left out as can go together with every line
-  still true. In a tie, the offstage line that comes first alphabetically wins. Those who remain keep
-  their ages and their ties to each other, and no other family is sought.
-- A denial names its faces, and a refused line names nobody.
-- The offstage line comes directly under the tree, unindented and in alphabetical order. There's none
-  if nobody was left out, or after a plot hole.
-- Where the plot leaves an age open, the tree stays near to a fixed age for that face.
-- Quitting, or the end of input, ends the season with no winner and exit code 0.
-- Input that can't be read ends it in the same way, but with a message and exit code 1.
+- A step that ends "so they can't be one person" counts as using the line that says they are.
