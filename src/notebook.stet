@@ -71,7 +71,8 @@ pub fn Notebook.suppose(edit self, facts: [Fact]) {
   proof facts_run_out(@facts())
 }
 
-pub fn Notebook.knows(self, fact: Fact) -> Bool {
+// This is asked of every fact that the rules make, and a call would cost 1% of the search.
+pub inline fn Notebook.knows(self, fact: Fact) -> Bool {
   claim result == knows(@facts(), fact)
 
   fact.is_trivial() or @index.covers(fact)
