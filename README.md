@@ -159,6 +159,7 @@ true, as src/tree.stet defines those. A "clash" is a set of lines that no tree f
   each printed tree by its own copy of the laws, and each printed clash by trying every family tree that
   they allow (test/brute_force.py).
 - It also checks that the turns alternate, the right winner is announced, and the score adds up.
+- The verdicts on 2,000 plots are compared with a record, to catch a change to a law or a meaning.
 
 **What you type.**
 - Tests check which lines the game understands, that each is taken to mean what you meant, and which count
